@@ -1,0 +1,124 @@
+// One server's part in the election: what it does at a timeout, a message or a crash.
+//
+// Each rule that a lesson can remove is marked by a test of `missing`.
+
+pub table Name | label: Str {
+  s1           | "S1"
+  s2           | "S2"
+  s3           | "S3"
+  s4           | "S4"
+  s5           | "S5"
+}
+
+pub type Safeguard =
+  | one_vote         // A server votes for one candidate in each term.
+  | majority         // It takes three votes to win.
+  | saved_vote       // A server remembers its vote across a crash.
+  | own_vote         // A candidate's vote for itself is its vote for that term.
+  | distinct_voters  // Each voter is counted once.
+  | saved_term       // A server remembers its term across a crash.
+  | current_votes    // A vote counts only in the term that it was cast in.
+
+pub type Role = follower | candidate | leader | down
+pub type Kind = request | vote | refusal | heartbeat
+
+// `term` is the sender's when it sent the message, at the step `sent_at`.
+pub data Message { kind: Kind, from: Name, to: Name, term: Int, sent_at: Int }
+
+// A vote that a candidate has counted. The steps are only there for the checker's trace.
+pub data Ballot { voter: Name, term: Int, cast_at: Int, counted_at: Int }
+
+pub data Server {
+  role: Role = :follower,
+  term: Int = 0,
+  voted_for: Name? = none,
+  tally: List<Ballot> = [],
+}
+
+// What a server did, and the kind of message that it sends back or to all the others.
+pub table Reaction  | reply: Kind? | broadcast: Kind? {
+  stood             | none         | :request
+  sent_heartbeats   | none         | :heartbeat
+  voted             | :vote        | none
+  already_voted     | :refusal     | none
+  refused_old_term  | :refusal     | none
+  counted           | none         | none
+  won               | none         | :heartbeat
+  ignored_old_vote  | none         | none
+  ignored_repeat    | none         | none
+  ignored_late_vote | none         | none
+  heard_refusal     | none         | none
+  followed          | none         | none
+  met_rival         | none         | none
+}
+
+pub fn votes_to_win(missing: Safeguard?) -> Int {
+  if missing == :majority { 2 } else { 3 }
+}
+
+// A leader's timer sends heartbeats. Anyone else's starts an election in the next term.
+pub fn Server.time_out(edit self, name: Name, step: Int, missing: Safeguard?) -> Reaction {
+  if @role is :leader { return :sent_heartbeats }
+
+  @role = :candidate
+  @term += 1
+  @voted_for = if missing == :own_vote { none } else { name }
+  @tally = [Ballot { voter: name, term: @term, cast_at: step, counted_at: step }]
+  :stood
+}
+
+// Only what's on the disk survives, which should be the term and the vote.
+pub fn Server.crash(edit self, missing: Safeguard?) {
+  self = Server {
+    role: :down,
+    term: if missing == :saved_term { 0 } else { @term },
+    voted_for: if missing == :saved_vote { none } else { @voted_for },
+  }
+}
+
+pub fn Server.restart(edit self) { @role = :follower }
+
+pub fn Server.receive(edit self, message: Message, step: Int, missing: Safeguard?) -> Reaction {
+  // Any news of a later term makes a server a follower in it, with its vote still to give.
+  if message.term > @term { self = Server { term: message.term } }
+
+  match message.kind {
+    :request => @answer_request(message, missing)
+    :vote => @count_vote(message, step, missing)
+    :refusal => :heard_refusal
+    :heartbeat => @hear_leader(message)
+  }
+}
+
+fn Server.answer_request(edit self, request: Message, missing: Safeguard?) -> Reaction {
+  if request.term < @term { return :refused_old_term }
+
+  is_promised = @voted_for is some(chosen) and chosen != request.from
+  if is_promised and missing != :one_vote { return :already_voted }
+
+  @voted_for = request.from
+  :voted
+}
+
+fn Server.count_vote(edit self, vote: Message, step: Int, missing: Safeguard?) -> Reaction {
+  if @role is not :candidate { return :ignored_late_vote }
+  if vote.term < @term and missing != :current_votes { return :ignored_old_vote }
+
+  is_repeat = @tally.any(ballot => ballot.voter == vote.from)
+  if is_repeat and missing != :distinct_voters { return :ignored_repeat }
+
+  @tally.push(Ballot { voter: vote.from, term: vote.term, cast_at: vote.sent_at, counted_at: step })
+  if @tally.size < votes_to_win(missing) { return :counted }
+
+  @role = :leader
+  :won
+}
+
+fn Server.hear_leader(edit self, heartbeat: Message) -> Reaction {
+  if heartbeat.term < @term { return :refused_old_term }
+  if @role is :leader { return :met_rival }
+
+  @role = :follower
+  @tally = []
+  :followed
+}
