@@ -1,0 +1,63 @@
+import ./scripts { played }
+
+fn Cluster.traffic(self) -> Text {
+  @in_flight.map(it => "{it.kind.name} {it.from.label}>{it.to.label} {it.term}").join(", ")
+}
+
+test "a timeout asks each of the others for a vote" {
+  expect played("t2").traffic()
+    == "request S2>S1 1, request S2>S3 1, request S2>S4 1, request S2>S5 1"
+}
+
+test "a win is recorded with its votes, and announced" {
+  state = played("t1 r12 r13 xr14 xr15 v31 v21")
+  ballots = [
+    Ballot { voter: :s1, term: 1, cast_at: 1, counted_at: 1 },
+    Ballot { voter: :s3, term: 1, cast_at: 3, counted_at: 6 },
+    Ballot { voter: :s2, term: 1, cast_at: 2, counted_at: 7 },
+  ]
+  expect state.wins == [Win { winner: :s1, term: 1, step: 7, ballots }]
+  expect state.traffic()
+    == "heartbeat S1>S2 1, heartbeat S1>S3 1, heartbeat S1>S4 1, heartbeat S1>S5 1"
+}
+
+test "a win stays on record after the winner crashes" {
+  expect played("t1 r12 r13 v21 v31 c1").wins.size == 1
+}
+
+test "a leader's timeout sends more heartbeats" {
+  expect played("t1 r12 r13 v21 v31 t1").in_flight.count(it => it.kind is :heartbeat) == 8
+}
+
+test "a refusal tells a stale leader of the later term" {
+  state = played("t1 r12 r13 v21 v31 t2 h12 n21")
+  expect state.server(:s1) == Server { term: 2 }
+}
+
+test "dropping and duplicating change only that message" {
+  state = played("t1 xr12 dr14")
+  expect state.servers == played("t1").servers
+  expect state.traffic() == "request S1>S3 1, request S1>S4 1, request S1>S4 1, request S1>S5 1"
+}
+
+test "messages outlast a crash of their sender or their receiver" {
+  expect played("t1 c1 c2 u2 r12").server(:s2).voted_for == :s1
+}
+
+test "an event has its subject before and after" {
+  var state = played("t1")
+  expect state.apply(:deliver(1)) == Event {
+    what: :delivered(Message { kind: :request, from: :s1, to: :s3, term: 1, sent_at: 1 }, :voted),
+    subject: :s3,
+    before: Server {},
+    after: Server { term: 1, voted_for: :s1 },
+  }
+}
+
+test "a move that can't be made changes nothing" {
+  var state = played("t1 c2")
+  expect state.apply(each(:deliver(0), :time_out(:s2), :crash(:s2))) fails :is_down(:s2)
+  expect state.apply(:restart(:s1)) fails :is_up(:s1)
+  expect state.apply(each(:deliver(4), :drop(4), :duplicate(4))) fails :no_such_message
+  expect state == played("t1 c2")
+}

@@ -1,0 +1,59 @@
+// Ways for tests to choose moves: by a short script, or from generated numbers.
+import ./cluster { Cluster, Move }
+import ./server { Kind, Name, Safeguard }
+
+// Reads one word of a script.
+// - "t1", "c1" and "u1" time out, crash and restart S1.
+// - "r12" delivers the oldest request from S1 to S2. So does "v" for a vote, "n" for a refusal and
+//   "h" for a heartbeat.
+// - "xr12" drops that message, and "dr12" duplicates it.
+pub fn parse_move(state: Cluster, word: Str) -> Move {
+  match word[0] {
+    't' => :time_out(name_of(word[1]))
+    'c' => :crash(name_of(word[1]))
+    'u' => :restart(name_of(word[1]))
+    'x' => :drop(find_message(state, word[1..]))
+    'd' => :duplicate(find_message(state, word[1..]))
+    else => :deliver(find_message(state, word))
+  }
+}
+
+fn name_of(digit: u8) -> Name { Name.all[digit - '1'] }
+
+fn find_message(state: Cluster, word: Str) -> Size {
+  kind: Kind = match word[0] {
+    'r' => :request
+    'v' => :vote
+    'n' => :refusal
+    else => :heartbeat
+  }
+
+  from = name_of(word[1])
+  to = name_of(word[2])
+  found = state.in_flight.find_where(it => it.kind == kind and it.from == from and it.to == to)
+  found else panic("{word} isn't in flight")
+}
+
+pub fn played(script: Str, missing: Safeguard? = none) -> Cluster {
+  var state = Cluster.new(missing)
+  for word in script.words() { _ = state.apply(parse_move(state, word)) }
+  state
+}
+
+// Turns any number into a move that's allowed. Most deliver one of the latest messages, so that
+// elections get finished.
+pub fn chosen_move(state: Cluster, choice: Size) -> Move {
+  name = Name.all[choice / 20 % 5]
+  action = choice % 20
+  count = state.in_flight.size
+  if action >= 3 and count > 0 {
+    at = count - 1 - choice / 20 % min(count, 8)
+    to = state.in_flight[at].to
+    if action == 3 { return :drop(at) }
+    if action == 4 { return :duplicate(at) }
+    return if state.server(to).role is :down { :restart(to) } else { :deliver(at) }
+  }
+
+  if state.server(name).role is :down { return :restart(name) }
+  if action == 0 { :crash(name) } else { :time_out(name) }
+}
