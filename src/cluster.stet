@@ -2,6 +2,8 @@
 // move, and the same moves always have the same result.
 import ./server { Ballot, Kind, Message, Name, Reaction, Role, Safeguard, Server }
 
+part proofs/cluster
+
 // A message is named by its position among those in flight.
 pub type Move =
   | deliver(Size)
@@ -35,15 +37,60 @@ pub type Cluster {
   pub readonly in_flight: List<Message> = [],
   // Every win so far, in order. This is the checker's record, so no crash erases it.
   pub readonly wins: List<Win> = [],
+  // Every vote that was ever given, for the proof. A ProofOnly field would cost a Cluster its `==`.
+  cast: List<Vote> = [],
+}
+  // With every safeguard on, no term has two winners.
+  claim if @missing is none {
+    every a in @wins {
+      every b in @wins {
+        if a.term == b.term { a.winner == b.winner }
+      }
+    }
+  }
+
+  // Whatever is missing, nobody leads a term without a win on record.
+  claim every name: Name {
+    if @servers[Int(name)].role is :leader { has_won(@wins, name, @servers[Int(name)].term) }
+  }
+
+  // This is why the first claim stays true.
+  claim if @missing is none { is_sound(@servers, @in_flight, @wins, @cast) }
+
+pub spec fn has_won(wins: [Win], name: Name, term: Int) -> Bool {
+  any win in wins { win.winner == name and win.term == term }
 }
 
 pub fn Cluster.new(missing: Safeguard?) -> Cluster {
+  claim result.missing == missing
+
   Cluster { missing, servers: [Server {}, Server {}, Server {}, Server {}, Server {}] }
 }
 
 pub fn Cluster.server(self, name: Name) -> read Server { @servers[Int(name)] }
 
+// The student may do anything, except to a message that isn't there or a server that isn't running.
+pub spec fn is_allowed(state: Cluster, move: Move) -> Bool {
+  match move {
+    :deliver(at) => at < state.in_flight.size and is_running(state, state.in_flight[at].to)
+    :drop(at) | :duplicate(at) => at < state.in_flight.size
+    :time_out(name) | :crash(name) => is_running(state, name)
+    :restart(name) => not is_running(state, name)
+  }
+}
+
+spec fn is_running(state: Cluster, name: Name) -> Bool {
+  state.servers[Int(name)].role is not :down
+}
+
 pub fn Cluster.apply(edit self, move: Move) -> Event {
+  claim succeeds == is_allowed(old self, move)
+  claim if fails { self == old self }
+  claim @missing == old @missing
+
+  // No win is ever struck from the record.
+  claim @wins.size >= (old @wins).size and @wins[..(old @wins).size] == old @wins
+
   subject = @subject_of(move)
   before = copy @server(subject)
   match move {
@@ -93,6 +140,10 @@ fn Cluster.subject_of(self, move: Move) -> Name {
 fn Cluster.time_out(edit self, name: Name) -> Reaction {
   edit sender = @servers[Int(name)]
   reaction = sender.time_out(name, @step, @missing)
+  if reaction is :stood {
+    @cast.push(Vote { voter: name, candidate: name, term: sender.term })
+  }
+
   if reaction.broadcast is some(kind) {
     @in_flight.append(to_others(kind, name, sender.term, @step))
   }
@@ -106,6 +157,10 @@ fn Cluster.deliver(edit self, at: Size) -> Reaction {
   edit receiver = @servers[Int(name)]
   reaction = receiver.receive(message, @step, @missing)
   term = receiver.term
+  if reaction is :voted {
+    @cast.push(Vote { voter: name, candidate: message.from, term })
+  }
+
   if reaction is :won {
     @wins.push(Win { winner: name, term, step: @step, ballots: receiver.tally })
   }
@@ -115,9 +170,12 @@ fn Cluster.deliver(edit self, at: Size) -> Reaction {
     @in_flight.push(Message { kind, from: name, to: message.from, term, sent_at: @step })
   }
 
+  proof if @missing is none { majorities_overlap(@wins, @cast) }
   reaction
 }
 
 fn to_others(kind: Kind, from: Name, term: Int, step: Int) -> List<Message> {
+  claim every message in result { message.kind == kind }
+
   Name.all.filter(to => to != from).map(to => Message { kind, from, to, term, sent_at: step })
 }

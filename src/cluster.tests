@@ -1,4 +1,4 @@
-import ./scripts { played }
+import ./scripts { chosen_move, played }
 
 fn Cluster.traffic(self) -> Text {
   @in_flight.map(it => "{it.kind.name} {it.from.label}>{it.to.label} {it.term}").join(", ")
@@ -60,4 +60,14 @@ test "a move that can't be made changes nothing" {
   expect state.apply(:restart(:s1)) fails :is_up(:s1)
   expect state.apply(each(:deliver(4), :drop(4), :duplicate(4))) fails :no_such_message
   expect state == played("t1 c2")
+}
+
+test "with every safeguard on, no two servers ever lead the same term" (choices: List<u16>) {
+  var state = Cluster.new(none), leaders = Map<Int, Size>()
+  for choice in choices {
+    _ = state.apply(chosen_move(state, choice))
+    for position, one in state.servers {
+      if one.role is :leader { expect leaders.get_or_insert(one.term, position) == position }
+    }
+  }
 }

@@ -1,0 +1,83 @@
+// Why no term has two winners while every safeguard is on: nobody votes for two candidates in one
+// term, each winner has three different voters, and two groups of three out of five overlap.
+part of cluster
+
+data Vote { voter: Name, candidate: Name, term: Int }
+
+spec fn is_sound(servers: [Server; 5], in_flight: [Message], wins: [Win], cast: [Vote]) -> Bool {
+  are_remembered(cast, servers)
+    and are_consistent(cast)
+    and carry_real_votes(in_flight, cast)
+    and (every name: Name {
+      are_real(servers[Int(name)].tally, name, servers[Int(name)].term, cast)
+    })
+    and are_earned(wins, cast)
+}
+
+// Each voter still holds its vote, or has left that term for good.
+spec fn are_remembered(cast: [Vote], servers: [Server; 5]) -> Bool {
+  every vote in cast { remembers(servers[Int(vote.voter)], vote) }
+}
+
+spec fn remembers(voter: Server, vote: Vote) -> Bool {
+  voter.term > vote.term or (voter.term == vote.term and voter.voted_for == vote.candidate)
+}
+
+spec fn are_consistent(cast: [Vote]) -> Bool {
+  every a in cast {
+    every b in cast {
+      if a.voter == b.voter and a.term == b.term { a.candidate == b.candidate }
+    }
+  }
+}
+
+spec fn carry_real_votes(in_flight: [Message], cast: [Vote]) -> Bool {
+  every message in in_flight {
+    if message.kind is :vote {
+      cast.has(Vote { voter: message.from, candidate: message.to, term: message.term })
+    }
+  }
+}
+
+// The ballots are from different voters, who each voted for this candidate in this term.
+spec fn are_real(ballots: [Ballot], candidate: Name, term: Int, cast: [Vote]) -> Bool {
+  (every ballot in ballots { cast.has(Vote { voter: ballot.voter, candidate, term }) })
+    and every i, a in ballots {
+      every j, b in ballots { i == j or a.voter != b.voter }
+    }
+}
+
+spec fn are_earned(wins: [Win], cast: [Vote]) -> Bool {
+  every win in wins {
+    win.ballots.size >= 3 and are_real(win.ballots, win.winner, win.term, cast)
+  }
+}
+
+proof fn majorities_overlap(wins: [Win], cast: [Vote]) {
+  require are_consistent(cast), are_earned(wins, cast)
+
+  claim every a in wins {
+    every b in wins {
+      if a.term == b.term { a.winner == b.winner }
+    }
+  }
+
+  prove every a in wins {
+    every b in wins {
+      if a.term == b.term { a.winner == b.winner }
+    }
+  } by {
+    share_a_voter(a, b, cast)
+  }
+}
+
+proof fn share_a_voter(a: Win, b: Win, cast: [Vote]) {
+  require are_consistent(cast), a.ballots.size >= 3, b.ballots.size >= 3
+  require are_real(a.ballots, a.winner, a.term, cast), are_real(b.ballots, b.winner, b.term, cast)
+
+  claim if a.term == b.term { a.winner == b.winner }
+
+  prove [a.ballots[0].voter, a.ballots[1].voter, a.ballots[2].voter].any(voter => {
+    voter == b.ballots[0].voter or voter == b.ballots[1].voter or voter == b.ballots[2].voter
+  })
+}
