@@ -1,0 +1,176 @@
+// Watches for two winners of one term, and traces such a failure to the votes responsible. It
+// judges only by what happened, and never looks at which safeguard is missing.
+import ./cluster { Cluster, Win }
+import ./server { Ballot, Name }
+
+// Two servers won the same term.
+pub data Failure { first: Win, second: Win }
+
+// The `stale` servers still lead terms from before the one that was won in `latest`.
+pub data Scare { stale: List<Name>, latest: Win }
+
+pub type Verdict = calm | scare(Scare) | failure(Failure)
+
+pub type Fault =
+  // One voter backed both winners in the term.
+  | double_vote(for_first: Ballot, for_second: Ballot)
+  | wrong_term(winner: Name, Ballot)
+  | counted_twice(winner: Name, Ballot, again: Ballot)
+  | too_few(Win)
+
+pub fn verdict(state: Cluster) -> Verdict {
+  claim (result is :failure(_)) == any a in state.wins {
+    any b in state.wins { a.term == b.term and a.winner != b.winner }
+  }
+
+  claim if result is :failure(found) {
+    state.wins.has(found.first)
+      and state.wins.has(found.second)
+      and found.first.term == found.second.term
+      and found.first.winner != found.second.winner
+  }
+
+  // There's no false alarm while every safeguard is on.
+  claim if state.missing is none { result is not :failure(_) }
+
+  // Two leaders of one term never go unnoticed.
+  claim every a: Name {
+    every b: Name {
+      if a != b and lead_one_term(state, a, b) { result is :failure(_) }
+    }
+  }
+
+  if first_failure(state.wins) is some(found) { return :failure(found) }
+  if scare_in(state) is some(found) { :scare(found) } else { :calm }
+}
+
+spec fn lead_one_term(state: Cluster, a: Name, b: Name) -> Bool {
+  state.servers[Int(a)].role is :leader
+    and state.servers[Int(b)].role is :leader
+    and state.servers[Int(a)].term == state.servers[Int(b)].term
+}
+
+// Returns the failure that happened first.
+fn first_failure(wins: [Win]) -> Failure? {
+  for at, second in wins {
+    invariant every a in wins[..at] {
+      every b in wins[..at] {
+        if a.term == b.term { a.winner == b.winner }
+      }
+    }
+
+    rival = wins[..at].first_where(win => win.term == second.term and win.winner != second.winner)
+    if rival is some(first) { return Failure { first, second } }
+  }
+
+  none
+}
+
+pub fn scare_in(state: Cluster) -> Scare? {
+  latest = try state.wins.max_by(win => win.term)
+  stale = Name.all.filter(name => {
+    state.server(name).role is :leader and state.server(name).term < latest.term
+  })
+
+  if stale.is_empty() { none } else { Scare { stale, latest } }
+}
+
+// Two honest majorities of five can't be for different winners, so there's always something to
+// find.
+pub fn Failure.faults(self) -> List<Fault> {
+  claim not result.is_empty()
+  claim every fault in result { is_true_of(self, fault) }
+
+  proof if is_honest(@first) and is_honest(@second) { share_a_voter(@first, @second) }
+  double_votes(@first, @second) + miscounts(@first) + miscounts(@second)
+}
+
+proof fn share_a_voter(first: Win, second: Win) {
+  require is_honest(first), is_honest(second)
+
+  claim any i in 0..3 {
+    any j in 0..3 { first.ballots[i].voter == second.ballots[j].voter }
+  }
+}
+
+pub spec fn is_true_of(found: Failure, fault: Fault) -> Bool {
+  match fault {
+    :double_vote(a, b) => is_double_vote(found.first, found.second, a, b)
+    else => is_miscount(found.first, fault) or is_miscount(found.second, fault)
+  }
+}
+
+spec fn is_double_vote(first: Win, second: Win, a: Ballot, b: Ballot) -> Bool {
+  first.ballots.has(a)
+    and second.ballots.has(b)
+    and a.voter == b.voter
+    and a.term == first.term
+    and b.term == second.term
+}
+
+spec fn is_miscount(win: Win, fault: Fault) -> Bool {
+  match fault {
+    :double_vote(_, _) => false
+    :wrong_term(winner, ballot) =>
+      winner == win.winner and win.ballots.has(ballot) and ballot.term != win.term
+    :counted_twice(winner, a, b) => winner == win.winner
+      and a.voter == b.voter
+      and any at, ballot in win.ballots { ballot == b and win.ballots[..at].has(a) }
+    :too_few(short) => short == win and win.ballots.size * 2 < 5
+  }
+}
+
+fn double_votes(first: Win, second: Win) -> List<Fault> {
+  claim every fault in result {
+    fault is :double_vote(a, b) and is_double_vote(first, second, a, b)
+  }
+
+  claim if result.is_empty() {
+    every a in first.ballots {
+      every b in second.ballots { not is_double_vote(first, second, a, b) }
+    }
+  }
+
+  var faults = List<Fault>()
+  for a in first.ballots {
+    if a.term != first.term { continue }
+    if second.ballots.first_where(b => b.voter == a.voter and b.term == second.term) is some(b) {
+      faults.push(:double_vote(a, b))
+    }
+  }
+
+  faults
+}
+
+spec fn is_honest(win: Win) -> Bool {
+  win.ballots.size >= 3
+    and (every ballot in win.ballots { ballot.term == win.term })
+    and every i, a in win.ballots {
+      every b in win.ballots[..i] { a.voter != b.voter }
+    }
+}
+
+fn miscounts(win: Win) -> List<Fault> {
+  claim every fault in result { is_miscount(win, fault) }
+  claim if result.is_empty() { is_honest(win) }
+
+  var faults = List<Fault>()
+  if win.ballots.size < 3 { faults.push(:too_few(win)) }
+  for at, ballot in win.ballots {
+    if ballot.term != win.term { faults.push(:wrong_term(win.winner, ballot)) }
+    if win.ballots[..at].first_where(other => other.voter == ballot.voter) is some(earlier) {
+      faults.push(:counted_twice(win.winner, earlier, ballot))
+    }
+  }
+
+  faults
+}
+
+// The votes that a fault blames.
+pub fn Fault.ballots(self) -> List<Ballot> {
+  match self {
+    :double_vote(a, b) | :counted_twice(_, a, b) => [a, b]
+    :wrong_term(_, ballot) => [ballot]
+    :too_few(win) => win.ballots
+  }
+}

@@ -1,0 +1,97 @@
+import random
+import ./cluster { Event }
+import ./scripts { chosen_move, played }
+import ./server { Safeguard }
+
+fn faults_after(script: Str, missing: Safeguard) -> List<Fault> {
+  :failure(found) = verdict(played(script, missing)) else panic("the election didn't break")
+  found.faults()
+}
+
+test "a split vote, one leader, and a leader that was replaced and knows it are all calm" {
+  expect verdict(played("")) == :calm
+  expect verdict(played("t1 t2 r13 r24 v31 v42")) == :calm
+  expect verdict(played("t1 r12 r13 v21 v31")) == :calm
+  expect verdict(played("t1 r12 r13 v21 v31 t2 r23 r24 v32 v42 h21")) == :calm
+}
+
+test "a stale leader is only a scare, whatever is missing" {
+  missing: Safeguard? = if each(true, false) { none } else { each(Safeguard.all) }
+  state = played("t1 r12 r13 v21 v31 t2 r23 r24 v32 v42", missing)
+  expect verdict(state) is :scare(found) and found.stale == [:s1] and found.latest.winner == :s2
+}
+
+test "a forgotten vote is traced to the voter that forgot" {
+  expect faults_after("t1 t5 r12 r13 v21 v31 c3 u3 r53 r54 v35 v45", :saved_vote) == [
+    :double_vote(
+      Ballot { voter: :s3, term: 1, cast_at: 4, counted_at: 6 },
+      Ballot { voter: :s3, term: 1, cast_at: 9, counted_at: 11 },
+    ),
+  ]
+}
+
+test "it's a failure even if the two winners never lead at once" {
+  expect faults_after("t1 t5 r12 r13 v21 v31 c1 r53 r54 v35 v45 c5", :one_vote).size == 1
+}
+
+test "a failure outranks a later scare" {
+  state = played("t1 t5 r12 v21 r54 v45 t2 r23 v32", :majority)
+  expect scare_in(state) is not none and verdict(state) is :failure(_)
+}
+
+test "one server that wins a term twice isn't a failure" {
+  state = played("t1 r12 r13 v21 v31 c1 u1 t1 r14 r15 v41 v51", :saved_term)
+  expect state.wins.map(win => win.term) == [1, 1] and verdict(state) == :calm
+}
+
+test "a voter in both tallies isn't blamed for an honest vote in another term" {
+  faults = faults_after("t1 r12 r13 t1 v21 v31 t5 t5 r53 r53 r54 r54 v45 v45 v35", :current_votes)
+  expect faults.all(fault => fault is :wrong_term(_, _))
+}
+
+// Whether the voter really gave this vote at the step that the ballot names.
+fn was_cast(ballot: Ballot, winner: Name, events: [Event]) -> Bool {
+  event = events[ballot.cast_at - 1]
+  is_for_winner = match event.what {
+    :timed_out(:stood) => event.subject == winner
+    :delivered(request, :voted) => request.from == winner
+    else => false
+  }
+
+  is_for_winner and event.subject == ballot.voter and event.after.term == ballot.term
+}
+
+fn is_expected(fault: Fault, missing: Safeguard) -> Bool {
+  match missing {
+    :one_vote | :saved_vote | :own_vote | :saved_term => fault is :double_vote(_, _)
+    :majority => fault is :too_few(_)
+    :distinct_voters => fault is :counted_twice(_, _, _)
+    :current_votes => fault is :wrong_term(_, _)
+  }
+}
+
+// Plays at random, and returns how many games ended in a failure.
+fn random_failures(missing: Safeguard, games: Int) -> Int {
+  var rng = random.new(1), failures = 0
+  for _ in 0..games {
+    var state = Cluster.new(missing), events = List<Event>()
+    for _ in 0..60 {
+      events.push(state.apply(chosen_move(state, rng.below(10_000))))
+    }
+
+    for win in state.wins {
+      expect win.ballots.all(it => was_cast(it, win.winner, events))
+    }
+
+    if verdict(state) is :failure(found) {
+      expect found.faults().all(fault => is_expected(fault, missing))
+      failures += 1
+    }
+  }
+
+  failures
+}
+
+test "random play breaks each weakened election, and the trace finds the matching fault" {
+  expect random_failures(each(Safeguard.all), 1000) > 0
+}
