@@ -1,0 +1,105 @@
+// The branching history of one lesson, and the student's place in it.
+//
+// Only moves are stored. The cluster at any moment is worked out by replaying the moves before it,
+// so a rewind has no state that it could forget to restore.
+import ./cluster { Cluster, Event, Move }
+import ./server { Safeguard }
+
+pub type History {
+  pub readonly missing: Safeguard?,
+  // Each branch has all of its moves from the start, including those that it shares with others.
+  pub readonly branches: List<List<Move>>,
+  pub readonly branch: Size = 0,
+  pub readonly step: Size = 0,
+}
+  claim @branch < @branches.size and @step <= @branches[@branch].size
+
+// Where a move went: onto the end of the branch, along one that had it already, or into a new one.
+pub type Landing = extended | retraced | branched
+
+// Some moves' events, and the cluster that they leave.
+pub data Replay { state: Cluster, events: List<Event> }
+
+pub fn History.new(missing: Safeguard?) -> History { History { missing, branches: [[]] } }
+
+// The whole of the current branch, including any moves that have been rewound.
+pub fn History.moves(self) -> [Move] { @branches[@branch] }
+
+pub fn History.past(self) -> [Move] { @branches[@branch][..@step] }
+
+pub fn History.now(self) -> Cluster { replay(@missing, @past()).state }
+
+// The moves have to come from a History.
+pub fn replay(missing: Safeguard?, moves: [Move]) -> Replay {
+  var state = Cluster.new(missing), events = List<Event>()
+  for move in moves {
+    events.push(state.apply(move) catch _ {
+      panic("a history only records moves that are allowed")
+    })
+  }
+
+  Replay { state, events }
+}
+
+pub fn History.go_to(edit self, branch: Size, step: Size) {
+  require branch < @branches.size and step <= @branches[branch].size
+
+  claim @branch == branch and @step == step
+  claim @branches == old @branches and @missing == old @missing
+
+  @branch = branch
+  @step = step
+}
+
+pub fn History.play(edit self, move: Move) -> Landing {
+  claim if succeeds { @past() == (old self).past() + [move] } else { self == old self }
+  claim @missing == old @missing
+
+  // Every branch stays exactly as it was, unless the student is at its very end and adds to it.
+  claim @branches.size >= (old @branches).size
+  claim every index, moves in old @branches {
+    @branches[index] == moves
+      or (index == old @branch and old @step == moves.size and @branches[index] == moves + [move])
+  }
+
+  var trial = @now()
+  _ = trial.apply(move)
+
+  path = @past() + [move]
+  var landing = Landing.retraced
+  if @step == @moves().size {
+    @branches[@branch].push(move)
+    landing = :extended
+  } else if @moves()[@step] != move {
+    if @branches.find_where(moves => begins_with(moves, path)) is some(known) {
+      @branch = known
+    } else {
+      @branch = @branches.size
+      @branches.push(path)
+      landing = :branched
+    }
+  }
+
+  @step += 1
+  landing
+}
+
+// Plays any moves from any moment, goes back to it, and returns whether all is as it was.
+pub fn rewinding_restores(original: History, moves: [Move]) -> Bool {
+  claim result
+
+  var history = copy original
+  for move in moves {
+    invariant history.missing == original.missing and original.branch < history.branches.size
+    invariant begins_with(history.branches[original.branch], original.past())
+
+    _ = history.play(move) catch _ { continue }
+  }
+
+  history.go_to(original.branch, original.step)
+  history.now() == original.now()
+}
+
+fn begins_with(moves: [Move], start: [Move]) -> Bool {
+  start.size <= moves.size and moves[..start.size] == start
+}

@@ -1,0 +1,76 @@
+import ./scripts { chosen_move, parse_move, played }
+
+fn History.run(edit self, script: Str) -> List<Landing> {
+  var landings = List<Landing>()
+  for word in script.words() { landings.push(@play(parse_move(@now(), word))) }
+  landings
+}
+
+fn history_of(script: Str) -> History {
+  var history = History.new(none)
+  _ = history.run(script)
+  history
+}
+
+test "rewinding brings back dropped messages, crashed leaders and an empty record of wins" {
+  var history = history_of("t1 r12 r13 v21 v31 xr14 c1")
+  history.go_to(0, 5)
+  expect history.now() == played("t1 r12 r13 v21 v31")
+  history.go_to(0, 0)
+  expect history.now() == Cluster.new(none)
+}
+
+test "a different move after a rewind starts a branch" {
+  var history = history_of("t1 r12 r13")
+  history.go_to(0, 1)
+  expect history.run("xr12 t2") == [:branched, :extended]
+  expect history.branch == 1 and history.now() == played("t1 xr12 t2")
+  expect history.branches[0] == history_of("t1 r12 r13").moves()
+}
+
+test "a move that some branch already has follows that branch" {
+  var history = history_of("t1 r12 r13")
+  history.go_to(0, 1)
+  _ = history.run("t2")
+  history.go_to(1, 0)
+  expect history.run("t1") == [:retraced] and history.branch == 1
+  expect history.run("r12") == [:retraced] and history.branch == 0
+  expect history.branches.size == 2
+}
+
+test "a refused move isn't recorded, and starts no branch" {
+  var history = history_of("c1 t2")
+  history.go_to(0, 1)
+  expect history.play(:time_out(:s1)) fails :is_down(:s1)
+  expect history.branches == history_of("c1 t2").branches
+}
+
+type Action = move(u16) | revisit(u8)
+
+// The model keeps a whole copy of the cluster for every moment that it has been at.
+test "each moment is just as it was left" (missing: Safeguard?, actions: List<Action>) {
+  var history = History.new(missing), state = Cluster.new(missing)
+  var visited: List<(Size, Size, Cluster)> = [(0, 0, state)]
+  for action in actions {
+    match action {
+      :move(choice) => {
+        move = chosen_move(state, choice)
+        _ = state.apply(move)
+        _ = history.play(move)
+        visited.push((history.branch, history.step, state))
+      }
+      :revisit(choice) => {
+        (branch, step, snapshot) = visited[choice % visited.size]
+        history.go_to(branch, step)
+        state = snapshot
+      }
+    }
+
+    expect history.now() == state
+  }
+
+  for (branch, step, snapshot) in visited {
+    history.go_to(branch, step)
+    expect history.now() == snapshot
+  }
+}
