@@ -63,7 +63,7 @@ fn was_cast(ballot: Ballot, winner: Name, events: [Event]) -> Bool {
 
 fn is_expected(fault: Fault, missing: Safeguard) -> Bool {
   match missing {
-    :one_vote | :saved_vote | :own_vote | :saved_term => fault is :double_vote(_, _)
+    :one_vote | :saved_vote | :own_vote | :kept_vote | :saved_term => fault is :double_vote(_, _)
     :majority => fault is :too_few(_)
     :distinct_voters => fault is :counted_twice(_, _, _)
     :current_votes => fault is :wrong_term(_, _)

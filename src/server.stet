@@ -16,6 +16,7 @@ pub type Safeguard =
   | saved_vote       // A server remembers its vote across a crash.
   | own_vote         // A candidate's vote for itself is its vote for that term.
   | distinct_voters  // Each voter is counted once.
+  | kept_vote        // A server keeps its vote when it starts to follow the term's leader.
   | saved_term       // A server remembers its term across a crash.
   | current_votes    // A vote counts only in the term that it was cast in.
 
@@ -86,7 +87,7 @@ pub fn Server.receive(edit self, message: Message, step: Int, missing: Safeguard
     :request => @answer_request(message, missing)
     :vote => @count_vote(message, step, missing)
     :refusal => :heard_refusal
-    :heartbeat => @hear_leader(message)
+    :heartbeat => @hear_leader(message, missing)
   }
 }
 
@@ -114,11 +115,12 @@ fn Server.count_vote(edit self, vote: Message, step: Int, missing: Safeguard?) -
   :won
 }
 
-fn Server.hear_leader(edit self, heartbeat: Message) -> Reaction {
+fn Server.hear_leader(edit self, heartbeat: Message, missing: Safeguard?) -> Reaction {
   if heartbeat.term < @term { return :refused_old_term }
   if @role is :leader { return :met_rival }
 
   @role = :follower
   @tally = []
+  if missing == :kept_vote { @voted_for = none }
   :followed
 }

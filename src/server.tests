@@ -101,9 +101,10 @@ test "a request or a heartbeat from an earlier term is refused" {
 }
 
 test "a candidate follows its term's leader, and keeps its vote" {
+  missing = each_lesson()
   var server = candidate(1)
-  expect server.hear(:heartbeat, :s2, 1) == :followed
-  expect server == Server { term: 1, voted_for: :s1 }
+  expect server.hear(:heartbeat, :s2, 1, missing) == :followed
+  expect server == Server { term: 1, voted_for: if missing == :kept_vote { none } else { :s1 } }
 }
 
 test "a leader doesn't give way to another of its own term" {
