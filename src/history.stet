@@ -32,13 +32,13 @@ pub fn History.now(self) -> Cluster { replay(@missing, @past()).state }
 // The moves have to come from a History.
 pub fn replay(missing: Safeguard?, moves: [Move]) -> Replay {
   var state = Cluster.new(missing), events = List<Event>()
-  for move in moves {
-    events.push(state.apply(move) catch _ {
-      panic("a history only records moves that are allowed")
-    })
-  }
-
+  for move in moves { events.push(redo(edit state, move)) }
   Replay { state, events }
+}
+
+// Makes the next move of a branch that's being replayed.
+pub fn redo(edit state: Cluster, move: Move) -> Event {
+  state.apply(move) catch _ { panic("a history only records moves that are allowed") }
 }
 
 pub fn History.go_to(edit self, branch: Size, step: Size) {

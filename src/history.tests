@@ -1,4 +1,4 @@
-import ./scripts { chosen_move, parse_move, played }
+import ./scripts { chosen_move, parse_move, played, recorded }
 
 fn History.run(edit self, script: Str) -> List<Landing> {
   var landings = List<Landing>()
@@ -6,14 +6,8 @@ fn History.run(edit self, script: Str) -> List<Landing> {
   landings
 }
 
-fn history_of(script: Str) -> History {
-  var history = History.new(none)
-  _ = history.run(script)
-  history
-}
-
 test "rewinding brings back dropped messages, crashed leaders and an empty record of wins" {
-  var history = history_of("t1 r12 r13 v21 v31 xr14 c1")
+  var history = recorded("t1 r12 r13 v21 v31 xr14 c1")
   history.go_to(0, 5)
   expect history.now() == played("t1 r12 r13 v21 v31")
   history.go_to(0, 0)
@@ -21,15 +15,15 @@ test "rewinding brings back dropped messages, crashed leaders and an empty recor
 }
 
 test "a different move after a rewind starts a branch" {
-  var history = history_of("t1 r12 r13")
+  var history = recorded("t1 r12 r13")
   history.go_to(0, 1)
   expect history.run("xr12 t2") == [:branched, :extended]
   expect history.branch == 1 and history.now() == played("t1 xr12 t2")
-  expect history.branches[0] == history_of("t1 r12 r13").moves()
+  expect history.branches[0] == recorded("t1 r12 r13").moves()
 }
 
 test "a move that some branch already has follows that branch" {
-  var history = history_of("t1 r12 r13")
+  var history = recorded("t1 r12 r13")
   history.go_to(0, 1)
   _ = history.run("t2")
   history.go_to(1, 0)
@@ -39,10 +33,10 @@ test "a move that some branch already has follows that branch" {
 }
 
 test "a refused move isn't recorded, and starts no branch" {
-  var history = history_of("c1 t2")
+  var history = recorded("c1 t2")
   history.go_to(0, 1)
   expect history.play(:time_out(:s1)) fails :is_down(:s1)
-  expect history.branches == history_of("c1 t2").branches
+  expect history.branches == recorded("c1 t2").branches
 }
 
 type Action = move(u16) | revisit(u8)

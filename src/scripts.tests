@@ -1,5 +1,6 @@
 // Ways for tests to choose moves: by a short script, or from generated numbers.
 import ./cluster { Cluster, Move }
+import ./history { History }
 import ./server { Kind, Name, Safeguard }
 
 // Reads one word of a script.
@@ -38,6 +39,12 @@ pub fn played(script: Str, missing: Safeguard? = none) -> Cluster {
   var state = Cluster.new(missing)
   for word in script.words() { _ = state.apply(parse_move(state, word)) }
   state
+}
+
+pub fn recorded(script: Str, missing: Safeguard? = none) -> History {
+  var tried = History.new(missing)
+  for word in script.words() { _ = tried.play(parse_move(tried.now(), word)) }
+  tried
 }
 
 // Turns any number into a move that's allowed. Most deliver one of the latest messages, so that
