@@ -1,0 +1,121 @@
+// The main screen, where the election is played.
+import extra/term_ui as ui
+import extra/tui { Style }
+import ./app { App }
+import ./checker
+import ./cluster { Cluster, Event }
+import ./history
+import ./lessons
+import ./server { Message, Name }
+import ./styles { run }
+import ./wording
+
+pub fn show(edit app: App) {
+  whole = history.replay(app.history().missing, app.history().moves())
+  state = app.history().now()
+
+  heading(app)
+  ui.row(() => for name in Name.all { server_card(state, name, name == app.server) })
+  messages(edit app, state)
+  ui.column(height: :fixed(2), () => narration(app, whole.events))
+  styles.key_row([
+    ("↑↓", "message"),
+    ("Enter", "deliver"),
+    ("x", "drop"),
+    ("d", "duplicate"),
+    ("1-5", "server"),
+    ("t", "timeout"),
+    ("c", "crash"),
+  ])
+  styles.key_row([("q", "quit")])
+  handle_keys(edit app)
+}
+
+fn handle_keys(edit app: App) {
+  if ui.is_pressed(:enter) { app.play(:deliver(app.message)) }
+  if ui.is_pressed(:char('x')) { app.play(:drop(app.message)) }
+  if ui.is_pressed(:char('d')) { app.play(:duplicate(app.message)) }
+  for name in Name.all {
+    if ui.is_pressed(:char(Char(u8('1' + Int(name))))) { app.server = name }
+  }
+
+  if ui.is_pressed(:char('t')) { app.play(:time_out(app.server)) }
+  if ui.is_pressed(:char('c')) { app.crash_or_restart() }
+}
+
+fn heading(app: App) {
+  lesson = app.notebook.lesson
+  ui.label("Lesson {Int(lesson) + 1}: {lesson.title}", style: styles.strong)
+  ui.label(lessons.challenge(lesson))
+}
+
+fn server_card(state: Cluster, name: Name, is_selected: Bool) {
+  one = state.server(name)
+  is_stale = checker.scare_in(state) is some(scare) and scare.stale.has(name)
+  style = if is_stale { styles.stale } else { styles.of_role(one.role) }
+  title = "{if is_selected { "▶ " } else { "" }}{name.label}"
+  border = if is_selected { styles.accent } else { style }
+  ui.panel(title, width: :fill, height: :fixed(5), border_style: border, () => {
+    role = if is_stale {
+      "stale ★"
+    } else if one.role is :leader {
+      "leader ★"
+    } else {
+      one.role.name
+    }
+
+    ui.row(() => {
+      ui.label(role, style: style, width: :fill)
+      ui.label("t{one.term}", style: styles.strong)
+    })
+
+    match one.voted_for {
+      some(chosen) => ui.label("voted for {chosen.label}")
+      none => ui.label("no vote", style: styles.muted)
+    }
+
+    if not one.tally.is_empty() {
+      ui.label("has {wording.names(one.tally.map(ballot => ballot.voter))}", style: style)
+    }
+  })
+}
+
+fn messages(edit app: App, state: Cluster) {
+  count = state.in_flight.size
+  ui.panel("In flight: {count}", width: :fill, height: :fill, () => {
+    if count == 0 {
+      ui.text("Nothing. Pick a server with 1-5, and time it out with t.", style: styles.muted)
+    }
+
+    app.message =
+      ui.list("messages", count, app.message, at => message_row(state, state.in_flight[at]))
+  })
+}
+
+fn message_row(state: Cluster, message: Message) {
+  is_blocked = state.server(message.to).role is :down
+  ui.styled_text(
+    [
+      run(" {message.from.label} → {message.to.label}  "),
+      run(message.kind.name.pad_end(10), styles.of_kind(message.kind)),
+      run("t{message.term}".pad_end(4)),
+      if is_blocked {
+        run("{message.to.label} is down", styles.of_role(:down))
+      } else {
+        run("sent at {message.sent_at}", styles.muted)
+      },
+    ],
+    wraps: false,
+  )
+}
+
+fn narration(app: App, events: [Event]) {
+  if not app.notice.is_empty() { return ui.text(app.notice, style: Style { color: :yellow }) }
+
+  step = app.history().step
+  if step == 0 {
+    return ui.text("Five followers wait in term 0. Nothing happens until you press a key.")
+  }
+
+  ui.styled_text([run("{step}. ", styles.strong), run(wording.narration(events[step - 1]))])
+}

@@ -1,0 +1,33 @@
+import ./scripts { played }
+import ./student { Student }
+
+test "each kind of move has its keys" {
+  script = "t2 r21 xr25 dr24 c3 v12 u3 r23 v32"
+  var student = Student.new()
+  screen = student.play(script)
+  expect student.app.history().now() == played(script)
+  expect screen.contains("leader ★") and screen.contains("has S2 S1 S3")
+  expect screen.contains("In flight: 6") and screen.contains("S2 → S1  heartbeat t1  sent at 9")
+  expect screen.contains("9. S2 gets S3's vote for term 1.")
+}
+
+test "after the last message in the list is taken, the one above it is selected" {
+  var student = Student.new()
+  _ = student.play("t1 xr15")
+  _ = student.press("xx")
+  expect student.app.history().now() == played("t1 xr15 xr14 xr13")
+}
+
+test "a move that can't be made is explained until the next key" {
+  var student = Student.new()
+  expect student.press(each("\r", "x", "d")).contains("Nothing is in flight.")
+  expect not student.press("2").contains("Nothing is in flight.")
+  expect student.play("t1 c2 r12").contains("S2 is down. To restart it, press 2 and then c.")
+  expect student.app.history().step == 2
+}
+
+test "a leader of an earlier term is marked as stale" {
+  var student = Student.new()
+  expect not student.play("t1 r12 r13 v21 v31 t2 r23 r24 v32").contains("stale ★")
+  expect student.play("v42").contains("stale ★")
+}

@@ -1,0 +1,48 @@
+// Types at the interface and reads its screen, with no terminal.
+import extra/term_ui as ui
+import extra/tui { Frame }
+import ./app { App }
+import ./lessons { Lesson }
+import ./scripts { parse_move }
+import ./view
+
+pub const up = "\x1b[A"
+pub const down = "\x1b[B"
+
+pub type Student { pub app: App, pub session: ui.Session }
+
+pub fn Student.new(lesson: Lesson = :warm_up) -> Student {
+  var app = App.new()
+  app.notebook.lesson = lesson
+  Student { app, session: ui.Session.new((80, 24)) }
+}
+
+pub fn Student.frame(edit self) -> Frame {
+  edit app = @app
+  @session.render((edit provider) => with ui.View = edit provider { view.show(edit app) })
+}
+
+// Returns the screen after these keys.
+pub fn Student.press(edit self, keys: Str) -> Text {
+  @session.send_keys(keys, uses_alt: false)
+  @frame().text()
+}
+
+// Plays a script of moves by the keys that a student would use, and returns the screen.
+pub fn Student.play(edit self, script: Str) -> Text {
+  for word in script.words() {
+    _ = match parse_move(@app.history().now(), word) {
+      :deliver(at) => @press("{@keys_to_select(at)}\r")
+      :drop(at) => @press("{@keys_to_select(at)}x")
+      :duplicate(at) => @press("{@keys_to_select(at)}d")
+      :time_out(name) => @press("{Int(name) + 1}t")
+      :crash(name) | :restart(name) => @press("{Int(name) + 1}c")
+    }
+  }
+
+  @press("")
+}
+
+fn Student.keys_to_select(self, at: Size) -> Text {
+  if at < @app.message { up.repeat(@app.message - at) } else { down.repeat(at - @app.message) }
+}

@@ -1,0 +1,36 @@
+// The colors that the screens share. None carries meaning alone, so NO_COLOR loses nothing.
+import extra/term_ui as ui
+import extra/tui { Run, Style }
+import ./server { Kind, Role }
+
+pub const plain = Style {}
+pub const strong = Style { bold: true }
+pub const muted = Style { dim: true }
+pub const accent = Style { color: :cyan, bold: true }
+pub const good = Style { color: :green, bold: true }
+pub const stale = Style { color: :magenta, bold: true }
+pub const bad = Style { color: :red, bold: true }
+
+pub table of_role(role: Role) -> Style {
+  :follower  => Style {}
+  :candidate => Style { color: :yellow }
+  :leader    => Style { color: :green, bold: true }
+  :down      => Style { color: :red, dim: true }
+}
+
+pub table of_kind(kind: Kind) -> Style {
+  :request   => Style { color: :yellow }
+  :vote      => Style { color: :green }
+  :refusal   => Style { color: :red }
+  :heartbeat => Style { color: :cyan }
+}
+
+pub fn run(text: Str, style: Style = Style {}) -> Run { Run { text, style } }
+
+// One row that says what some keys do.
+pub fn key_row(keys: [(Str, Str)]) {
+  ui.styled_text(
+    keys.flat_map(((key, action)) => [run(key, accent), run(" {action}  ", muted)]),
+    wraps: false,
+  )
+}
