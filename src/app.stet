@@ -17,9 +17,43 @@ pub fn App.new() -> App { App { notebook: Notebook.new() } }
 pub fn App.history(self) -> read History { @notebook.current() }
 
 pub fn App.play(edit self, move: Move) {
-  _ = @notebook.current().play(move) catch reason {
+  left = @history().branch
+  landing = @notebook.current().play(move) catch reason {
     @notice = wording.refusal(reason)
     return
+  }
+
+  branch = @history().branch
+  if landing is :branched {
+    @notice = "That starts branch {branch + 1}. Branch {left + 1} is kept as it was."
+  } else if branch != left {
+    @notice = "You tried that in branch {branch + 1}, so you're back on it."
+  }
+}
+
+pub fn App.step_back(edit self) {
+  if @history().step > 0 { @go_to_step(@history().step - 1) }
+}
+
+pub fn App.step_forward(edit self) {
+  if @history().step < @history().moves().size { @go_to_step(@history().step + 1) }
+}
+
+pub fn App.go_to_step(edit self, step: Size) { @go_to(@history().branch, step) }
+
+// Moves round the branches, and stays at the same step if the new one is long enough.
+pub fn App.turn_branch(edit self, by: Int) {
+  branch = (@history().branch + by).floor_mod(@history().branches.size)
+  @go_to(branch, min(@history().step, @history().branches[branch].size))
+}
+
+// Also selects whatever the next move acted on, so that it's easy to treat it differently.
+pub fn App.go_to(edit self, branch: Size, step: Size) {
+  @notebook.current().go_to(branch, step)
+  next = @history().moves().get(step) else return
+  match next {
+    :deliver(at) | :drop(at) | :duplicate(at) => @message = at
+    :time_out(name) | :crash(name) | :restart(name) => @server = name
   }
 }
 

@@ -8,6 +8,7 @@ import ./history
 import ./lessons
 import ./server { Message, Name }
 import ./styles { run }
+import ./timeline
 import ./wording
 
 pub fn show(edit app: App) {
@@ -17,6 +18,7 @@ pub fn show(edit app: App) {
   heading(app)
   ui.row(() => for name in Name.all { server_card(state, name, name == app.server) })
   messages(edit app, state)
+  timeline.show(app.history(), whole.events)
   ui.column(height: :fixed(2), () => narration(app, whole.events))
   styles.key_row([
     ("↑↓", "message"),
@@ -27,7 +29,7 @@ pub fn show(edit app: App) {
     ("t", "timeout"),
     ("c", "crash"),
   ])
-  styles.key_row([("q", "quit")])
+  styles.key_row([("←→", "rewind"), ("[]", "branch"), ("q", "quit")])
   handle_keys(edit app)
 }
 
@@ -41,11 +43,33 @@ fn handle_keys(edit app: App) {
 
   if ui.is_pressed(:char('t')) { app.play(:time_out(app.server)) }
   if ui.is_pressed(:char('c')) { app.crash_or_restart() }
+
+  if ui.is_pressed(:left) { app.step_back() }
+  if ui.is_pressed(:right) { app.step_forward() }
+  if ui.is_pressed(:char('[')) { app.turn_branch(-1) }
+  if ui.is_pressed(:char(']')) { app.turn_branch(1) }
+
+  // The list of messages would take these two for itself.
+  ui.intercept_keys(event => {
+    match event {
+      :key(:home, :plain) => app.go_to_step(0)
+      :key(:end, :plain) => app.go_to_step(app.history().moves().size)
+      else => return false
+    }
+
+    true
+  })
 }
 
 fn heading(app: App) {
   lesson = app.notebook.lesson
-  ui.label("Lesson {Int(lesson) + 1}: {lesson.title}", style: styles.strong)
+  tried = app.history()
+  ui.row(gap: 1, () => {
+    ui.label("Lesson {Int(lesson) + 1}: {lesson.title}", style: styles.strong, width: :fill)
+    ui.label("branch {tried.branch + 1} of {tried.branches.size} ·", style: styles.accent)
+    ui.label("step {tried.step} of {tried.moves().size}", style: styles.accent)
+  })
+
   ui.label(lessons.challenge(lesson))
 }
 

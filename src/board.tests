@@ -1,5 +1,5 @@
 import ./scripts { played }
-import ./student { Student }
+import ./student { Student, end, home, left, right }
 
 test "each kind of move has its keys" {
   script = "t2 r21 xr25 dr24 c3 v12 u3 r23 v32"
@@ -30,4 +30,27 @@ test "a leader of an earlier term is marked as stale" {
   var student = Student.new()
   expect not student.play("t1 r12 r13 v21 v31 t2 r23 r24 v32").contains("stale ★")
   expect student.play("v42").contains("stale ★")
+}
+
+test "the arrows, Home and End move through time, and stop at its ends" {
+  var student = Student.new()
+  _ = student.play("t1 r12 c1")
+  expect student.press(right).contains("step 3 of 3")
+  expect student.press(left).contains("step 2 of 3")
+  expect student.app.history().now() == played("t1 r12")
+  expect student.press("{home}{left}").contains("step 0 of 3")
+  expect student.press(right).contains("step 1 of 3")
+  expect student.press(end).contains("step 3 of 3")
+}
+
+test "a rewind selects the message that was taken next, and a different move branches" {
+  var student = Student.new()
+  _ = student.play("t1 r14 r12")
+  screen = student.press("{left}{left}x")
+  expect screen.contains("That starts branch 2. Branch 1 is kept as it was.")
+  expect student.app.history().now() == played("t1 xr14")
+
+  expect student.press("]").contains("branch 1 of 2 · step 2 of 3")
+  expect student.press("{end}[").contains("branch 2 of 2 · step 2 of 2")
+  expect student.press("{left}\r").contains("You tried that in branch 1")
 }

@@ -100,6 +100,26 @@ pub fn rewinding_restores(original: History, moves: [Move]) -> Bool {
   history.now() == original.now()
 }
 
+// The steps of the current branch after which some other branch goes a different way.
+pub fn History.forks(self) -> List<Size> {
+  var forks = List<Size>()
+  for index, other in @branches {
+    if index != @branch { forks.push(shared_steps(@moves(), other)) }
+  }
+
+  forks
+}
+
+// How many moves two branches have in common before they part.
+pub fn shared_steps(a: [Move], b: [Move]) -> Size {
+  claim result <= a.size and result <= b.size and a[..result] == b[..result]
+  claim result == a.size or result == b.size or a[result] != b[result]
+
+  var count: Size = 0
+  while count < a.size and count < b.size and a[count] == b[count] { count += 1 }
+  count
+}
+
 fn begins_with(moves: [Move], start: [Move]) -> Bool {
   start.size <= moves.size and moves[..start.size] == start
 }

@@ -8,6 +8,10 @@ import ./view
 
 pub const up = "\x1b[A"
 pub const down = "\x1b[B"
+pub const right = "\x1b[C"
+pub const left = "\x1b[D"
+pub const home = "\x1b[H"
+pub const end = "\x1b[F"
 
 pub type Student { pub app: App, pub session: ui.Session }
 

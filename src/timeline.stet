@@ -1,0 +1,94 @@
+// The timeline: a ruler of steps, and below it a lane for each server.
+import extra/term_ui as ui
+import extra/tui { Frame, Style }
+import ./cluster { Event }
+import ./history { History }
+import ./server { Name, Role }
+import ./styles
+
+const margin = 5      // Columns for the lanes' names.
+const step_width = 3  // Two columns for a mark, and one for the gap before the next.
+
+pub table stroke(role: Role) -> Str {
+  :follower  => "─"
+  :candidate => "═"
+  :leader    => "━"
+  :down      => "·"
+}
+
+// `events` covers the whole branch. The steps that have been rewound are dimmed.
+pub fn show(tried: History, events: [Event]) {
+  ui.canvas(height: :fixed(6), (edit frame) => {
+    (first, last) = visible_steps(tried.step, events.size, (frame.columns - margin) / step_width)
+    draw_ruler(edit frame, tried, first, last)
+    for name in Name.all { draw_lane(edit frame, name, events, tried.step, first, last) }
+  })
+}
+
+// Keeps the present in view, with a little of what comes after it.
+fn visible_steps(now: Int, total: Int, room: Int) -> (Int, Int) {
+  first = max(min(now + room / 4, total) - room + 1, 0)
+  (first, min(first + room - 1, total))
+}
+
+fn column_of(step: Int, first: Int) -> Int { margin + (step - first) * step_width }
+
+fn draw_ruler(edit frame: Frame, tried: History, first: Int, last: Int) {
+  frame.put(0, 0, "step", styles.muted)
+  for fork in tried.forks() {
+    if first <= fork <= last { frame.put(column_of(fork, first) + 2, 0, "◆", styles.accent) }
+  }
+
+  for step in first..=last {
+    // Longer numbers would run into each other.
+    has_room = last < 100 or (step % 5 == 0 and (step - tried.step).abs() > 1)
+    if step == tried.step {
+      label = "{step}"
+      frame.put(min(column_of(step, first), frame.columns - label.size), 0, label, Style {
+        reverse: true,
+      })
+    } else if has_room and column_of(step, first) + "{step}".size <= frame.columns {
+      frame.put(column_of(step, first), 0, "{step}", styles.muted)
+    }
+  }
+}
+
+fn draw_lane(edit frame: Frame, name: Name, events: [Event], now: Int, first: Int, last: Int) {
+  row = Int(name) + 1
+  frame.put(1, row, name.label, styles.strong)
+
+  var role = Role.follower
+  for step in 0..=last {
+    event = events.get(step - 1)
+    if event is some(own) and own.subject == name { role = own.after.role }
+    if step < first { continue }
+
+    column = column_of(step, first)
+    style = if step > now { styles.muted } else { styles.of_role(role) }
+    frame.put(column, row, stroke(role).repeat(step_width), style)
+    if event is some(own) and own.subject == name {
+      frame.put(column, row, mark(own), Style { ..style, bold: step <= now })
+    }
+
+    if step == now { frame.put(column + 2, row, "│", styles.accent) }
+  }
+}
+
+fn mark(event: Event) -> Text {
+  // Only one digit fits.
+  term = if event.after.term < 10 { "{event.after.term}" } else { "" }
+  match event.what {
+    :timed_out(:stood) => "T{term}"
+    :timed_out(_) => "♥"
+    :delivered(_, :won) => "★{term}"
+    :delivered(message, :voted) => "v{Int(message.from) + 1}"
+    :delivered(message, :counted) => "+{Int(message.from) + 1}"
+    :delivered(message, :followed) => "f{Int(message.from) + 1}"
+    :delivered(_, :already_voted | :refused_old_term) => "no"
+    :delivered(_, _) => "o"
+    :dropped(_) => "x"
+    :duplicated(_) => "d"
+    :crashed => "▼"
+    :restarted => "▲"
+  }
+}
