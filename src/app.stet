@@ -5,8 +5,11 @@ import ./notebook { Notebook }
 import ./server { Name }
 import ./wording
 
+pub type Page = board | findings
+
 pub data App {
   notebook: Notebook,
+  page: Page = :board,
   server: Name = :s1,
   message: Size = 0,  // The selected position among the messages in flight.
   notice: Text = "",  // This is shown until the next key.
@@ -15,6 +18,11 @@ pub data App {
 pub fn App.new() -> App { App { notebook: Notebook.new() } }
 
 pub fn App.history(self) -> read History { @notebook.current() }
+
+// The key that opens a page also closes it.
+pub fn App.toggle(edit self, page: Page) {
+  @page = if @page == page { :board } else { page }
+}
 
 pub fn App.play(edit self, move: Move) {
   left = @history().branch

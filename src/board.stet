@@ -4,6 +4,7 @@ import extra/tui { Style }
 import ./app { App }
 import ./checker
 import ./cluster { Cluster, Event }
+import ./findings
 import ./history
 import ./lessons
 import ./server { Message, Name }
@@ -14,11 +15,16 @@ import ./wording
 pub fn show(edit app: App) {
   whole = history.replay(app.history().missing, app.history().moves())
   state = app.history().now()
+  verdict = checker.verdict(state)
 
   heading(app)
   ui.row(() => for name in Name.all { server_card(state, name, name == app.server) })
-  messages(edit app, state)
-  timeline.show(app.history(), whole.events)
+  ui.row(height: :fill, () => {
+    messages(edit app, state)
+    findings.panel(state, verdict)
+  })
+
+  timeline.show(app.history(), whole.events, verdict.blamed())
   ui.column(height: :fixed(2), () => narration(app, whole.events))
   styles.key_row([
     ("↑↓", "message"),
@@ -29,7 +35,7 @@ pub fn show(edit app: App) {
     ("t", "timeout"),
     ("c", "crash"),
   ])
-  styles.key_row([("←→", "rewind"), ("[]", "branch"), ("q", "quit")])
+  styles.key_row([("←→", "rewind"), ("[]", "branch"), ("w", "why"), ("q", "quit")])
   handle_keys(edit app)
 }
 
@@ -141,5 +147,5 @@ fn narration(app: App, events: [Event]) {
     return ui.text("Five followers wait in term 0. Nothing happens until you press a key.")
   }
 
-  ui.styled_text([run("{step}. ", styles.strong), run(wording.narration(events[step - 1]))])
+  findings.retell(step, events)
 }

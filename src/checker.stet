@@ -166,8 +166,13 @@ fn miscounts(win: Win) -> List<Fault> {
   faults
 }
 
-// The votes that a fault blames.
-pub fn Fault.ballots(self) -> List<Ballot> {
+// The votes responsible, if this is a failure.
+pub fn Verdict.blamed(self) -> List<Ballot> {
+  :failure(found) = self else return []
+  found.faults().flat_map(fault => fault.ballots())
+}
+
+fn Fault.ballots(self) -> List<Ballot> {
   match self {
     :double_vote(a, b) | :counted_twice(_, a, b) => [a, b]
     :wrong_term(_, ballot) => [ballot]

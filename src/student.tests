@@ -6,6 +6,7 @@ import ./lessons { Lesson }
 import ./scripts { parse_move }
 import ./view
 
+pub const escape = "\x1b"
 pub const up = "\x1b[A"
 pub const down = "\x1b[B"
 pub const right = "\x1b[C"

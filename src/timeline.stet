@@ -3,7 +3,7 @@ import extra/term_ui as ui
 import extra/tui { Frame, Style }
 import ./cluster { Event }
 import ./history { History }
-import ./server { Name, Role }
+import ./server { Ballot, Name, Role }
 import ./styles
 
 const margin = 5      // Columns for the lanes' names.
@@ -16,12 +16,20 @@ pub table stroke(role: Role) -> Str {
   :down      => "·"
 }
 
-// `events` covers the whole branch. The steps that have been rewound are dimmed.
-pub fn show(tried: History, events: [Event]) {
+// `events` covers the whole branch. The steps that have been rewound are dimmed, and the
+// `blamed` votes are flagged where they were cast.
+pub fn show(tried: History, events: [Event], blamed: [Ballot]) {
   ui.canvas(height: :fixed(6), (edit frame) => {
     (first, last) = visible_steps(tried.step, events.size, (frame.columns - margin) / step_width)
     draw_ruler(edit frame, tried, first, last)
     for name in Name.all { draw_lane(edit frame, name, events, tried.step, first, last) }
+    for ballot in blamed {
+      if first <= ballot.cast_at <= last {
+        flagged = "!{mark(events[ballot.cast_at - 1])}"
+        column = column_of(ballot.cast_at, first) - 1
+        frame.put(column, lane_of(ballot.voter), flagged, Style { ..styles.bad, reverse: true })
+      }
+    }
   })
 }
 
@@ -32,6 +40,8 @@ fn visible_steps(now: Int, total: Int, room: Int) -> (Int, Int) {
 }
 
 fn column_of(step: Int, first: Int) -> Int { margin + (step - first) * step_width }
+
+fn lane_of(name: Name) -> Int { Int(name) + 1 }
 
 fn draw_ruler(edit frame: Frame, tried: History, first: Int, last: Int) {
   frame.put(0, 0, "step", styles.muted)
@@ -54,7 +64,7 @@ fn draw_ruler(edit frame: Frame, tried: History, first: Int, last: Int) {
 }
 
 fn draw_lane(edit frame: Frame, name: Name, events: [Event], now: Int, first: Int, last: Int) {
-  row = Int(name) + 1
+  row = lane_of(name)
   frame.put(1, row, name.label, styles.strong)
 
   var role = Role.follower

@@ -2,6 +2,7 @@
 import extra/term_ui as ui
 import ./app { App }
 import ./board
+import ./findings
 
 // This runs again after every key, so change the state only inside a handler.
 pub fn show(edit app: App) {
@@ -10,6 +11,12 @@ pub fn show(edit app: App) {
     false
   })
 
-  board.show(edit app)
+  match app.page {
+    :board => board.show(edit app)
+    :findings => findings.page(edit app)
+  }
+
+  if ui.is_pressed(:escape) { app.page = :board }
+  if ui.is_pressed(:char('w')) { app.toggle(:findings) }
   if ui.is_pressed(:char('q')) { ui.quit() }
 }

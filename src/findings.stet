@@ -1,0 +1,152 @@
+// What the checker has to say: a panel on the board, and a page that explains it in full.
+import extra/term_ui as ui
+import extra/tui { Run }
+import ./app { App }
+import ./checker { Failure, Fault, Scare, Verdict }
+import ./cluster { Cluster, Event, Win }
+import ./history
+import ./server { Ballot }
+import ./styles { run }
+import ./wording
+
+pub fn headline(verdict: Verdict) -> Run {
+  match verdict {
+    :calm => run("OK: no term has two winners", styles.good)
+    :scare(_) => run("Harmless: a stale leader", styles.stale)
+    :failure(found) => run("FAILURE: two winners of term {found.first.term}", styles.bad)
+  }
+}
+
+pub fn panel(state: Cluster, verdict: Verdict) {
+  border = if verdict is :calm { styles.plain } else { headline(verdict).style }
+  ui.panel("Checker", width: :fill, height: :fill, padding: (1, 0), border_style: border, () => {
+    ui.styled_text([headline(verdict)])
+    match verdict {
+      :calm => {
+        if state.wins.is_empty() { ui.label("Nobody has won yet.", style: styles.muted) }
+        for win in state.wins.last_items(4) { win_row(win, []) }
+      }
+      :scare(found) => {
+        ui.text("{scare_summary(state, found)} Different terms are allowed.")
+        styles.key_row([("w", "says why")])
+      }
+      :failure(found) => {
+        win_row(found.first, verdict.blamed())
+        win_row(found.second, verdict.blamed())
+        ui.label(fault_summary(found.faults()[0]))
+        styles.key_row([("w", "traces the votes")])
+      }
+    }
+  })
+}
+
+fn win_row(win: Win, blamed: [Ballot]) {
+  voters = win.ballots.map(ballot => {
+    if blamed.has(ballot) {
+      run(" {ballot.voter.label}!", styles.bad)
+    } else {
+      run(" {ballot.voter.label}")
+    }
+  })
+
+  ui.styled_text(
+    [run("{win.winner.label} won t{win.term} at step {win.step}:")] + voters,
+    wraps: false,
+  )
+}
+
+fn scare_summary(state: Cluster, found: Scare) -> Text {
+  leaders = found.stale.map(name => "{name.label} still leads term {state.server(name).term}")
+  "{leaders.join(", ")}, but {found.latest.winner.label} has won term {found.latest.term}."
+}
+
+fn fault_summary(fault: Fault) -> Text {
+  match fault {
+    :double_vote(vote, _) => "{vote.voter.label} voted for both."
+    :wrong_term(winner, vote) => "{winner.label} counted a vote from term {vote.term}."
+    :counted_twice(winner, vote, _) => "{winner.label} counted {vote.voter.label} twice."
+    :too_few(win) => "{win.winner.label} had only {win.ballots.size} votes of 5."
+  }
+}
+
+pub fn page(edit app: App) {
+  replayed = history.replay(app.history().missing, app.history().past())
+  verdict = checker.verdict(replayed.state)
+  ui.panel("The checker at step {replayed.state.step}", height: :fill, padding: (1, 0), () => {
+    ui.scroll("trace", () => ui.column(gap: 1, () => {
+      ui.styled_text([headline(verdict)])
+      match verdict {
+        :calm => ui.text(
+          "The checker keeps a record of every win in this branch, which no crash erases. It reports a failure as soon as two servers have won the same term. A split vote, or a term that nobody wins, is fine."
+        )
+        :scare(found) => explain_scare(replayed.state, found)
+        :failure(found) => explain_failure(found, replayed.events)
+      }
+    }))
+  })
+
+  if verdict.blamed().map(ballot => ballot.cast_at).max() is some(step) {
+    styles.key_row([
+      ("↑↓", "scroll"),
+      ("Enter", "rewind to the last vote responsible"),
+      ("Esc", "back"),
+    ])
+    if ui.is_pressed(:enter) {
+      app.go_to_step(step)
+      app.page = :board
+    }
+  } else {
+    styles.key_row([("Esc", "back")])
+  }
+}
+
+fn explain_scare(state: Cluster, found: Scare) {
+  ui.text(scare_summary(state, found))
+  ui.text(
+    "The rule is one winner for each term, and not one leader at a time. A leader that's cut off can't know that it has been replaced. It does no harm, because the servers that elected its successor refuse anything from an earlier term."
+  )
+  ui.text("To end the scare, deliver it any message from the later term. It will step down.")
+}
+
+fn explain_failure(found: Failure, events: [Event]) {
+  blamed = Verdict.failure(found).blamed()
+  for win in [found.first, found.second] { ui.column(() => list_votes(win, blamed)) }
+  for fault in found.faults() {
+    ui.column(() => {
+      ui.text(fault_summary(fault), style: styles.bad)
+      explain_fault(fault, events)
+    })
+  }
+}
+
+fn list_votes(win: Win, blamed: [Ballot]) {
+  ui.label("{win.winner.label} won term {win.term} at step {win.step}, with:", style: styles.strong)
+  for ballot in win.ballots {
+    vote = "  {ballot.voter.label}'s vote in term {ballot.term}, cast at step {ballot.cast_at}, counted at {ballot.counted_at}"
+    if blamed.has(ballot) {
+      ui.text("{vote}  ← responsible", style: styles.bad)
+    } else {
+      ui.text(vote)
+    }
+  }
+}
+
+// Retells the steps that matter.
+fn explain_fault(fault: Fault, events: [Event]) {
+  match fault {
+    :double_vote(a, b) => for step in min(a.cast_at, b.cast_at)..=max(a.cast_at, b.cast_at) {
+      event = events[step - 1]
+      is_networks_doing = event.what is :dropped(_) | :duplicated(_)
+      if event.subject == a.voter and not is_networks_doing { retell(step, events) }
+    }
+    :wrong_term(_, vote) => for step in [vote.cast_at, vote.counted_at] { retell(step, events) }
+    :counted_twice(_, vote, again) => for step in [vote.counted_at, again.counted_at] {
+      retell(step, events)
+    }
+    :too_few(win) => retell(win.step, events)
+  }
+}
+
+pub fn retell(step: Int, events: [Event]) {
+  ui.styled_text([run("{step}. ", styles.strong), run(wording.narration(events[step - 1]))])
+}
