@@ -1,17 +1,19 @@
 // The state of the interface, and what the student can do to it. Nothing here draws or reads keys.
 import ./cluster { Move }
 import ./history { History }
+import ./lessons { Lesson }
 import ./notebook { Notebook }
 import ./server { Name }
 import ./wording
 
-pub type Page = board | findings
+pub type Page = board | findings | lessons | help
 
 pub data App {
   notebook: Notebook,
   page: Page = :board,
   server: Name = :s1,
   message: Size = 0,  // The selected position among the messages in flight.
+  next_hint: Size = 0,
   notice: Text = "",  // This is shown until the next key.
 }
 
@@ -22,6 +24,17 @@ pub fn App.history(self) -> read History { @notebook.current() }
 // The key that opens a page also closes it.
 pub fn App.toggle(edit self, page: Page) {
   @page = if @page == page { :board } else { page }
+}
+
+pub fn App.open_lesson(edit self, lesson: Lesson) {
+  @notebook.lesson = lesson
+  (@server, @message, @next_hint) = (:s1, 0, 0)
+}
+
+pub fn App.show_hint(edit self) {
+  hints = lessons.hints(@notebook.lesson)
+  @notice = "Hint {@next_hint + 1} of {hints.size}: {hints[@next_hint]}"
+  @next_hint = (@next_hint + 1) % hints.size
 }
 
 pub fn App.play(edit self, move: Move) {

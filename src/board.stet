@@ -17,7 +17,7 @@ pub fn show(edit app: App) {
   state = app.history().now()
   verdict = checker.verdict(state)
 
-  heading(app)
+  heading(app, state)
   ui.row(() => for name in Name.all { server_card(state, name, name == app.server) })
   ui.row(height: :fill, () => {
     messages(edit app, state)
@@ -35,7 +35,15 @@ pub fn show(edit app: App) {
     ("t", "timeout"),
     ("c", "crash"),
   ])
-  styles.key_row([("←→", "rewind"), ("[]", "branch"), ("w", "why"), ("q", "quit")])
+  styles.key_row([
+    ("←→", "rewind"),
+    ("[]", "branch"),
+    ("w", "why"),
+    ("h", "hint"),
+    ("l", "lessons"),
+    ("?", "help"),
+    ("q", "quit"),
+  ])
   handle_keys(edit app)
 }
 
@@ -49,6 +57,7 @@ fn handle_keys(edit app: App) {
 
   if ui.is_pressed(:char('t')) { app.play(:time_out(app.server)) }
   if ui.is_pressed(:char('c')) { app.crash_or_restart() }
+  if ui.is_pressed(:char('h')) { app.show_hint() }
 
   if ui.is_pressed(:left) { app.step_back() }
   if ui.is_pressed(:right) { app.step_forward() }
@@ -67,7 +76,7 @@ fn handle_keys(edit app: App) {
   })
 }
 
-fn heading(app: App) {
+fn heading(app: App, state: Cluster) {
   lesson = app.notebook.lesson
   tried = app.history()
   ui.row(gap: 1, () => {
@@ -76,7 +85,11 @@ fn heading(app: App) {
     ui.label("step {tried.step} of {tried.moves().size}", style: styles.accent)
   })
 
-  ui.label(lessons.challenge(lesson))
+  if lesson.is_met_by(state) {
+    ui.label("✓ Lesson won! Press w to see why, or l to choose another.", style: styles.good)
+  } else {
+    ui.label(lessons.challenge(lesson))
+  }
 }
 
 fn server_card(state: Cluster, name: Name, is_selected: Bool) {

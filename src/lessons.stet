@@ -16,6 +16,17 @@ pub table Lesson | missing: Safeguard? | title: Str {
   late_mail      | :current_votes      | "Late mail"
 }
 
+pub table rule(safeguard: Safeguard) -> Str {
+  :one_vote        => "one vote in each term"
+  :majority        => "a majority"
+  :saved_vote      => "saving the vote"
+  :own_vote        => "recording its own vote"
+  :distinct_voters => "counting each voter once"
+  :kept_vote       => "keeping the vote all term"
+  :saved_term      => "saving the term"
+  :current_votes   => "checking a vote's term"
+}
+
 // One line, which stays on the screen during the lesson.
 pub table challenge(lesson: Lesson) -> Str {
   :warm_up        => "Every safeguard is on. Get two leaders at once, in different terms."

@@ -32,7 +32,7 @@ fn run_on_screen(edit app: App) -> ui.Ending {
 
 fn main() -> u8 {
   _ = cli.read<Options>("stepper") catch e { return cli.report(e) }
-  var app = App.new()
+  var app = App { ..App.new(), page: :lessons }
   ending = run_on_screen(edit app) catch e {
     return io.report(1, "stepper: can't use the terminal: {e}")
   }

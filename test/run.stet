@@ -29,8 +29,8 @@ fn main() {
   :started(child) = exec.start(program, options) else panic("it didn't start")
   terminal = Exec.stream(child, :input) else panic("it has no terminal")
   var screen = tui.Pane.new(80, 24, 0)
-  wait_for(terminal, edit screen, "In flight: 0")
-  terminal.add("t".bytes)
+  wait_for(terminal, edit screen, "A harmless scare")
+  terminal.add("\rt".bytes)
   wait_for(terminal, edit screen, "In flight: 4")
   terminal.add("q".bytes)
 

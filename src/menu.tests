@@ -1,0 +1,31 @@
+import ./student { Student, down, escape, up }
+
+test "each lesson is listed, and its whole story fits" {
+  lesson = each(Lesson.all)
+  var student = Student.new()
+  screen = student.press("l{down.repeat(Int(lesson))}")
+  expect screen.contains(lessons.story(lesson).last_bytes(5)) and not screen.contains("…")
+  expect screen.contains(lessons.challenge(lesson))
+  expect student.press("\r").contains("Lesson {Int(lesson) + 1}: {lesson.title}")
+  expect student.app.history().missing == lesson.missing
+}
+
+test "each lesson keeps its own history and progress" {
+  var student = Student.new(:two_is_enough)
+  expect student.play("t1 t5 r12 v21 r54 v45").contains("✓ Lesson won!")
+  expect student.press("l{down}\r").contains("step 0 of 0")
+  rows = student.press("tl").lines().map(row => "{row}")
+  expect rows[3].contains("✓ won") and rows[4].contains("begun") and not rows[5].contains("begun")
+  expect student.press("{up}{escape}").contains("step 6 of 6")
+}
+
+test "hints come one at a time and whole, and start again in another lesson" {
+  lesson = each(Lesson.all)
+  var student = Student.new(lesson)
+  for number in [1, 2, 3, 1] {
+    screen = student.press("h")
+    expect screen.contains("Hint {number} of 3") and not screen.contains("…")
+  }
+
+  expect student.press("l{if lesson is :warm_up { down } else { up }}\rh").contains("Hint 1 of 3")
+}

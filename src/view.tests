@@ -1,0 +1,34 @@
+import ./lessons { Lesson }
+import ./student { Student, escape }
+
+test "help fits on the screen, and closes by Esc or its own key" {
+  var student = Student.new()
+  screen = student.press("?")
+  expect screen.contains("crash or restart it") and not screen.contains("…")
+  expect student.press(each(escape, "?")).contains("In flight")
+}
+
+test "a terminal that's too small says so, and takes no moves" {
+  var student = Student.new()
+  student.session.resize(each((79, 24), (80, 23)))
+  expect student.press("t").contains("80 by 24")
+  student.session.resize((80, 24))
+  expect student.press("").contains("step 0 of 0")
+}
+
+test "no keys at any size make it panic" (
+  lesson: Lesson,
+  columns: u8,
+  rows: u8,
+  choices: List<u8>,
+) {
+  var student = Student.new(lesson)
+  for choice in choices.first_items(60) {
+    _ = student.frame()
+    events = student.session.active_events().filter(event => event != :key(:char('q'), :plain))
+    student.session.send_event(events[choice % events.size])
+  }
+
+  student.session.resize((columns, rows))
+  _ = student.frame()
+}
