@@ -6,13 +6,14 @@ import ./notebook { Notebook }
 import ./server { Name }
 import ./wording
 
-pub type Page = board | findings | lessons | help
+pub type Page = board | branches | findings | lessons | help
 
 pub data App {
   notebook: Notebook,
   page: Page = :board,
   server: Name = :s1,
-  message: Size = 0,  // The selected position among the messages in flight.
+  message: Size = 0,   // The selected position among the messages in flight.
+  compared: Size = 0,  // The branch that the current one is set beside.
   next_hint: Size = 0,
   notice: Text = "",  // This is shown until the next key.
 }
@@ -81,4 +82,24 @@ pub fn App.go_to(edit self, branch: Size, step: Size) {
 pub fn App.crash_or_restart(edit self) {
   is_down = @history().now().server(@server).role is :down
   @play(if is_down { :restart(@server) } else { :crash(@server) })
+}
+
+// A branch starts beside the one that it left, and the original beside the newest.
+pub fn App.toggle_branches(edit self) {
+  @compared = match @history().origin(@history().branch) {
+    some((parent, _)) => parent
+    none => @history().branches.size - 1
+  }
+
+  @toggle(:branches)
+}
+
+pub fn App.go_to_compared(edit self) {
+  @go_to(@compared, @history().branches[@compared].size)
+  @page = :board
+}
+
+pub fn App.go_to_fork(edit self) {
+  @go_to_step(history.shared_steps(@history().moves(), @history().branches[@compared]))
+  @page = :board
 }

@@ -37,7 +37,7 @@ pub fn show(edit app: App) {
   ])
   styles.key_row([
     ("←→", "rewind"),
-    ("[]", "branch"),
+    ("b", "branches"),
     ("w", "why"),
     ("h", "hint"),
     ("l", "lessons"),

@@ -15,6 +15,7 @@ const keys: List<(Text, Text)> = [
   ("← →", "rewind, or go forward"),
   ("Home End", "to the start or the end"),
   ("[ ]", "previous or next branch"),
+  ("b", "compare branches"),
   ("w", "why the checker says so"),
   ("h", "a hint, and then another"),
   ("l", "choose a lesson"),

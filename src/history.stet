@@ -110,6 +110,13 @@ pub fn History.forks(self) -> List<Size> {
   forks
 }
 
+// Returns the earlier branch that this one left, and the last step that they share.
+pub fn History.origin(self, branch: Size) -> (Size, Size)? {
+  shared = @branches[..branch].map(earlier => shared_steps(earlier, @branches[branch]))
+  step = try shared.max()
+  (try shared.find(step), step)
+}
+
 // How many moves two branches have in common before they part.
 pub fn shared_steps(a: [Move], b: [Move]) -> Size {
   claim result <= a.size and result <= b.size and a[..result] == b[..result]

@@ -68,3 +68,14 @@ test "each moment is just as it was left" (missing: Safeguard?, actions: List<Ac
     expect history.now() == snapshot
   }
 }
+
+test "a branch's origin is the earliest branch that it shares the most with" {
+  var history = recorded("t1 t2 t3 t4")
+  for (branch, step, script) in [(0, 1, "c1 c2 c3"), (1, 3, "c4"), (2, 1, "c5")] {
+    history.go_to(branch, step)
+    _ = history.run(script)
+  }
+
+  expect history.origin(0) is none and history.origin(1) == (0, 1)
+  expect history.origin(2) == (1, 3) and history.origin(3) == (0, 1)
+}

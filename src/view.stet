@@ -2,6 +2,7 @@
 import extra/term_ui as ui
 import ./app { App }
 import ./board
+import ./compare
 import ./findings
 import ./help
 import ./menu
@@ -30,12 +31,14 @@ pub fn show(edit app: App) {
 fn page(edit app: App) {
   match app.page {
     :board => board.show(edit app)
+    :branches => compare.show(edit app)
     :findings => findings.page(edit app)
     :lessons => menu.show(edit app)
     :help => help.show()
   }
 
   if ui.is_pressed(:escape) { app.page = :board }
+  if ui.is_pressed(:char('b')) { app.toggle_branches() }
   if ui.is_pressed(:char('w')) { app.toggle(:findings) }
   if ui.is_pressed(:char('l')) { app.toggle(:lessons) }
   if ui.is_pressed(:char('?')) { app.toggle(:help) }

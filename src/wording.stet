@@ -20,7 +20,7 @@ pub fn summary(event: Event) -> Text {
   }
 }
 
-fn route(message: Message) -> Text {
+pub fn route(message: Message) -> Text {
   "{message.kind.name} {message.from.label}→{message.to.label} t{message.term}"
 }
 

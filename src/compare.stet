@@ -1,0 +1,153 @@
+// The page that lists a lesson's branches, and sets one of them beside the current one: how each
+// ends, and what each did after they parted.
+import extra/term_ui as ui
+import extra/tui { Run, Style }
+import ./app { App }
+import ./checker
+import ./cluster { Cluster }
+import ./findings
+import ./history { History, Replay }
+import ./server { Name, Server }
+import ./styles { run }
+import ./wording
+
+const max_listed = 4  // More branches than this scroll.
+const scroll_rows = 4
+
+pub fn show(edit app: App) {
+  count = app.history().branches.size
+  ui.panel("Branches: {count}", padding: (1, 0), () => {
+    app.compared = ui.list(
+      "branches",
+      count,
+      app.compared,
+      height: :fixed(min(count, max_listed)),
+      branch => branch_row(app.history(), branch),
+    )
+  })
+
+  if count == 1 {
+    ui.text("There's nothing to compare yet. Rewind with ←, and make a different move.")
+    ui.spacer()
+  } else {
+    side_by_side(app.history(), app.compared)
+  }
+
+  styles.key_row([
+    ("↑↓", "compare with"),
+    ("Enter", "go to its end"),
+    ("f", "go to the fork"),
+    ("←→", "scroll"),
+    ("Esc", "back"),
+  ])
+  if ui.is_pressed(:enter) { app.go_to_compared() }
+  if ui.is_pressed(:char('f')) { app.go_to_fork() }
+}
+
+fn branch_row(tried: History, branch: Size) {
+  moves = tried.branches[branch]
+  origin = match tried.origin(branch) {
+    some((parent, step)) => "leaves {parent + 1} after step {step}"
+    none => "the original"
+  }
+
+  ui.styled_text(
+    [
+      run(if branch == tried.branch { "▶ " } else { "  " }, styles.accent),
+      run("{branch + 1}  {origin}".pad_end(30)),
+      run(moves.size.with_noun("step", "steps").pad_end(12)),
+      findings.headline(checker.verdict(history.replay(tried.missing, moves).state)),
+    ],
+    wraps: false,
+  )
+}
+
+fn side_by_side(tried: History, other: Size) {
+  left = history.replay(tried.missing, tried.moves())
+  right = history.replay(tried.missing, tried.branches[other])
+  shared = history.shared_steps(tried.moves(), tried.branches[other])
+
+  ui.column(height: :fill, padding: (2, 0), () => {
+    pair(
+      run("Branch {tried.branch + 1} (yours) ends with", styles.accent),
+      run("Branch {other + 1} ends with", styles.accent),
+    )
+    pair(
+      findings.headline(checker.verdict(left.state)),
+      findings.headline(checker.verdict(right.state)),
+    )
+    for name in Name.all {
+      (a, b) = (standing(name, left.state.server(name)), standing(name, right.state.server(name)))
+      contrast(a, b, a != b)
+    }
+
+    (a, b) = (traffic(left.state), traffic(right.state))
+    contrast(traffic_summary(a, b), traffic_summary(b, a), a != b)
+
+    ui.separator()
+    if other == tried.branch {
+      return ui.label("That's the branch you're on. Pick another with ↑↓.")
+    }
+
+    parting = if shared == 0 {
+      "They differ from the start:"
+    } else {
+      "They're the same up to step {shared}, and then:"
+    }
+
+    ui.label(parting, style: styles.strong)
+    steps = "steps of {other}"
+    if ui.is_pressed(:left) { ui.scroll_by(steps, -scroll_rows) }
+    if ui.is_pressed(:right) { ui.scroll_by(steps, scroll_rows) }
+    ui.scroll_list(
+      steps,
+      max(left.events.size, right.events.size) - shared,
+      takes_focus: false,
+      at => {
+        pair(step_summary(left, shared + at), step_summary(right, shared + at))
+      },
+    )
+  })
+}
+
+fn pair(left: Run, right: Run, between: Str = " ") {
+  ui.row(gap: 1, () => {
+    ui.label(left.text, style: left.style, width: :fill)
+    ui.label(between, style: left.style)
+    ui.label(right.text, style: right.style, width: :fill)
+  })
+}
+
+fn contrast(left: Str, right: Str, differs: Bool) {
+  style = if differs { Style { color: :yellow } } else { styles.muted }
+  pair(run(left, style), run(right, style), if differs { "≠" } else { "=" })
+}
+
+fn standing(name: Name, one: Server) -> Text {
+  vote = if one.voted_for is some(chosen) { "for {chosen.label}" } else { "no vote" }
+  voters = wording.names(one.tally.map(ballot => ballot.voter).sorted_by(voter => Int(voter)))
+  "{name.label} {one.role.name} t{one.term}, {vote}{if voters.is_empty() { "" } else { ", has {voters}" }}"
+}
+
+// How many of each message are in flight, whenever they were sent.
+fn traffic(state: Cluster) -> Map<Text, Int> {
+  var counts = Map<Text, Int>()
+  for message in state.in_flight { counts.increment(wording.route(message)) }
+  counts
+}
+
+fn traffic_summary(own: Map<Text, Int>, other: Map<Text, Int>) -> Text {
+  var total = 0, extra = 0
+  for message, count in own {
+    total += count
+    extra += max(count - (other.get(message) else 0), 0)
+  }
+
+  if extra == 0 { "{total} in flight" } else { "{total} in flight, {extra} only here" }
+}
+
+fn step_summary(branch: Replay, index: Int) -> Run {
+  event = branch.events.get(index) else return run("")
+  is_win = event.what is :delivered(_, :won)
+  run("{index + 1}. {wording.summary(event)}", if is_win { styles.good } else { styles.plain })
+}

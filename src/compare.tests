@@ -1,0 +1,59 @@
+import ./student { Student, down, end, escape, home, left, right }
+
+// The same election twice. In branch 2, S3 crashes before the second request reaches it.
+fn with_two_branches() -> Student {
+  var student = Student.new(:forgotten_vote)
+  _ = student.play("t1 t5 r12 r13 v21 v31 r53 r54 v45")
+  _ = student.press(left.repeat(3))
+  _ = student.play("c3 u3 r53 r54 v35 v45")
+  student
+}
+
+fn has_row(screen: Str, parts: [Str]) -> Bool {
+  screen.lines().any(row => parts.all(part => row.contains(part)))
+}
+
+test "a branch is compared with the one that it left" {
+  var student = with_two_branches()
+  screen = student.press("b")
+  expect has_row(screen, ["1  the original", "9 steps", "OK"])
+  expect has_row(screen, ["▶ 2  leaves 1 after step 6", "12 steps", "FAILURE"])
+  expect has_row(screen, ["Branch 2 (yours)", "Branch 1"])
+  expect has_row(screen, ["S2 follower t1, for S1", "= S2 follower t1, for S1"])
+  expect has_row(screen, ["S3 follower t1, for S5", "≠ S3 follower t1, for S1"])
+  expect has_row(screen, ["12 in flight, 4 only here", "≠ 9 in flight, 1 only here"])
+  expect not screen.contains("…") and screen.contains("the same up to step 6")
+  expect has_row(screen, ["7. S3 crashes", "7. request S5→S3 t1: refused"])
+  expect screen.contains("12. vote S4→S5 t1: S5 wins")
+}
+
+test "the same moves in another order end the same way" {
+  var student = Student.new()
+  _ = student.play("t1 r12 r13")
+  _ = student.press("{home}{right}")
+  _ = student.play("r13 r12")
+  expect not student.press("b").contains("≠")
+}
+
+test "Enter goes to the other branch, f to the fork, and Esc nowhere" {
+  (key, place) = each(
+    ("\r", "branch 1 of 2 · step 9 of 9"),
+    ("f", "branch 2 of 2 · step 6 of 12"),
+    (escape, "branch 2 of 2 · step 12 of 12"),
+  )
+  var student = with_two_branches()
+  expect student.press("b{key}").contains(place)
+}
+
+test "a long difference scrolls" {
+  var student = with_two_branches()
+  expect not student.press("{end}{"1t".repeat(20)}b").contains("32. ")
+  expect student.press(right.repeat(6)).contains("32. S1 sends heartbeats")
+  expect student.press(left.repeat(6)).contains("7. S3 crashes")
+}
+
+test "it says when there's nothing to compare" {
+  var first = Student.new(), second = with_two_branches()
+  expect first.press("b").contains("nothing to compare yet")
+  expect second.press("b{down}").contains("That's the branch you're on.")
+}
