@@ -1,5 +1,6 @@
 // The five servers and the network between them. Nothing happens here until the student makes a
 // move, and the same moves always have the same result.
+import json { Json }
 import ./server { Ballot, Kind, Message, Name, Reaction, Role, Safeguard, Server }
 
 part proofs/cluster
@@ -12,6 +13,8 @@ pub type Move =
   | time_out(Name)
   | crash(Name)
   | restart(Name)
+
+pub Move is Json
 
 // Why a move can't be made.
 pub type Refusal = no_such_message | is_down(Name) | is_up(Name)

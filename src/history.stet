@@ -22,6 +22,25 @@ pub data Replay { state: Cluster, events: List<Event> }
 
 pub fn History.new(missing: Safeguard?) -> History { History { missing, branches: [[]] } }
 
+// Rebuilds a history that comes from outside. Returns none unless every move is allowed and the
+// place exists.
+pub fn History.restore(
+  missing: Safeguard?,
+  take branches: List<List<Move>>,
+  branch: Size,
+  step: Size,
+) -> History? {
+  if branch >= branches.size or step > branches[branch].size { return none }
+  for moves in branches {
+    var state = Cluster.new(missing)
+    for move in moves {
+      _ = state.apply(move) catch _ { return none }
+    }
+  }
+
+  History { missing, branches, branch, step }
+}
+
 // The whole of the current branch, including any moves that have been rewound.
 pub fn History.moves(self) -> [Move] { @branches[@branch] }
 
@@ -82,6 +101,41 @@ pub fn History.play(edit self, move: Move) -> Landing {
 
   @step += 1
   landing
+}
+
+// Adds whatever `other` has that this doesn't, and stays at the same moment.
+pub fn History.merge(edit self, other: History) {
+  require other.missing == @missing
+
+  claim every moves in old @branches { covers(@branches, moves) }
+  claim every moves in other.branches { covers(@branches, moves) }
+  claim @past() == (old self).past()
+
+  for at, moves in other.branches {
+    invariant @branch == old @branch and @step == old @step and are_kept(old @branches, @branches)
+    invariant every done in other.branches[..at] { covers(@branches, done) }
+
+    add_branch(edit @branches, moves)
+  }
+}
+
+// Some branch goes through all of these moves.
+pub spec fn covers(branches: [List<Move>], moves: [Move]) -> Bool {
+  any branch in branches { begins_with(branch, moves) }
+}
+
+spec fn are_kept(before: [List<Move>], after: [List<Move>]) -> Bool {
+  before.size <= after.size and every index, moves in before { begins_with(after[index], moves) }
+}
+
+fn add_branch(edit branches: List<List<Move>>, moves: [Move]) {
+  claim are_kept(old branches, branches) and covers(branches, moves)
+
+  if branches.any(known => begins_with(known, moves)) { return }
+  match branches.find_where(known => begins_with(moves, known)) {
+    some(shorter) => branches[shorter] = copy moves
+    none => branches.push(copy moves)
+  }
 }
 
 // Plays any moves from any moment, goes back to it, and returns whether all is as it was.

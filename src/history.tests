@@ -79,3 +79,12 @@ test "a branch's origin is the earliest branch that it shares the most with" {
   expect history.origin(0) is none and history.origin(1) == (0, 1)
   expect history.origin(2) == (1, 3) and history.origin(3) == (0, 1)
 }
+
+test "a merge lengthens a branch, adds a new one and skips one that's already there" {
+  var history = recorded("t1 t2")
+  history.merge(recorded("t1 t2 t3"))
+  history.merge(recorded("t1 c1"))
+  history.merge(recorded(each("", "t1", "t1 c1")))
+  expect history.branches == recorded("t1 t2 t3").branches + recorded("t1 c1").branches
+  expect history.now() == played("t1 t2")
+}

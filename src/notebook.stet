@@ -1,8 +1,32 @@
-// All of the student's work: a history for each lesson, and which lesson is open.
+// All of the student's work: a history for each lesson, and which lesson is open. It's saved as
+// JSON that has only the moves, which are played again to check them when it's loaded.
+import io
+import json { Json }
+import ./cluster { Move }
 import ./history { History }
 import ./lessons { Lesson }
 
 pub type Notebook { pub lesson: Lesson = :warm_up, histories: List<History> }
+
+data SavedNotebook { lesson: Lesson, histories: List<SavedHistory> }
+data SavedHistory { lesson: Lesson, branch: Size, step: Size, branches: List<List<Move>> }
+
+SavedNotebook is Json { is_saved = true }
+
+pub type Damage = not_ours(json.Error) | repeated(Lesson) | impossible(Lesson)
+
+pub Damage is Shown {
+  fn text(self) -> LogLine {
+    match self {
+      :not_ours(problem) => "it isn't a file of saved histories: {problem}"
+      :repeated(lesson) => "it has the lesson {lesson.name} twice"
+      :impossible(lesson) => "its history of the lesson {lesson.name} is impossible"
+    }
+  }
+}
+
+// How long a save waits for another copy of the program that's saving the same file.
+const save_wait = 5s
 
 pub fn Notebook.new() -> Notebook {
   Notebook { histories: Lesson.all.map(lesson => History.new(lesson.missing)) }
@@ -11,3 +35,46 @@ pub fn Notebook.new() -> Notebook {
 pub fn Notebook.history_of(self, lesson: Lesson) -> edit History { @histories[Int(lesson)] }
 
 pub fn Notebook.current(self) -> edit History { @histories[Int(@lesson)] }
+
+// Returns none if there's no such file yet.
+pub fn load(path: Path) -> Notebook? {
+  bytes = io.read(path) catch io.Error { reason: :missing, .. } { return none }
+  decode(bytes)
+}
+
+// Keeps any branches that only the file has, as when two copies of the program share it. A file
+// that's damaged is left alone.
+pub fn Notebook.save(self, path: Path) {
+  io.update(path, wait: save_wait, contents => {
+    var all = copy self
+    if contents is some(bytes) {
+      for at, theirs in decode(bytes).histories { all.histories[at].merge(theirs) }
+    }
+
+    all.encode().into_bytes()
+  })
+}
+
+fn Notebook.encode(self) -> Text {
+  histories = Lesson.all.map(lesson => {
+    tried = @history_of(lesson)
+    SavedHistory { lesson, branch: tried.branch, step: tried.step, branches: tried.branches }
+  })
+
+  json.encode(SavedNotebook { lesson: @lesson, histories })
+}
+
+fn decode(bytes: [u8]) -> Notebook {
+  saved = json.decode_saved<SavedNotebook>(bytes) catch problem { fail Damage.not_ours(problem) }
+  var notebook = Notebook { ..Notebook.new(), lesson: saved.lesson }, seen = List<Lesson>()
+  for entry in saved.histories {
+    lesson = entry.lesson
+    if seen.has(lesson) { fail Damage.repeated(lesson) }
+    seen.push(lesson)
+
+    restored = History.restore(lesson.missing, entry.branches, entry.branch, entry.step)
+    notebook.histories[Int(lesson)] = restored else fail Damage.impossible(lesson)
+  }
+
+  notebook
+}
