@@ -16,9 +16,14 @@ pub data App {
   compared: Size = 0,  // The branch that the current one is set beside.
   next_hint: Size = 0,
   notice: Text = "",  // This is shown until the next key.
+  has_unsaved_moves: Bool = false,
+  is_confirming_quit: Bool = false,
 }
 
-pub fn App.new() -> App { App { notebook: Notebook.new() } }
+// A newcomer starts at the list of lessons.
+pub fn App.new(saved: Notebook?) -> App {
+  App { notebook: saved else Notebook.new(), page: if saved is none { :lessons } else { :board } }
+}
 
 pub fn App.history(self) -> read History { @notebook.current() }
 
@@ -44,6 +49,8 @@ pub fn App.play(edit self, move: Move) {
     @notice = wording.refusal(reason)
     return
   }
+
+  if landing is not :retraced { @has_unsaved_moves = true }
 
   branch = @history().branch
   if landing is :branched {

@@ -41,6 +41,7 @@ pub fn show(edit app: App) {
     ("w", "why"),
     ("h", "hint"),
     ("l", "lessons"),
+    ("s", "save"),
     ("?", "help"),
     ("q", "quit"),
   ])
@@ -66,6 +67,7 @@ fn handle_keys(edit app: App) {
 
   // The list of messages would take these two for itself.
   ui.intercept_keys(event => {
+    if app.is_confirming_quit { return false }
     match event {
       :key(:home, :plain) => app.go_to_step(0)
       :key(:end, :plain) => app.go_to_step(app.history().moves().size)

@@ -19,6 +19,7 @@ const keys: List<(Text, Text)> = [
   ("w", "why the checker says so"),
   ("h", "a hint, and then another"),
   ("l", "choose a lesson"),
+  ("s", "save all lessons"),
   ("q", "quit"),
 ]
 

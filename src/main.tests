@@ -1,22 +1,23 @@
 // These tests run the real main on a fake terminal. Time is simulated, so waiting takes no time.
 import sockets { FakeSignals }
-import system { FakeEnv, FakeLog, FakeStdin, FakeStdout }
+import system { FakeDisk, FakeEnv, FakeLog, FakeStdin, FakeStdout }
 import unix { FakeTerminal }
 
 with Env = FakeEnv.new(),
+  Fs, Disk, FileInfo, FileControl = FakeDisk.new(),
   Log = FakeLog.new(),
   Signals = FakeSignals.new(),
   Stdin = FakeStdin { input: [], stays_open: true },
   Stdout, Console = FakeStdout.new(),
   Terminal = FakeTerminal.new()
 
-test "q quits, and the terminal is put back" {
+test "q and n quit without saving, and the terminal is put back" {
   // If the q were lost, the program would rightly keep running.
   run_as_written()
   Stdin.after(1s, "\rt")
-  Stdin.after(2s, "q")
+  Stdin.after(2s, "qn")
   expect main() == 0 and Terminal.mode is :normal
-  expect Stdout.out.contains("candidate")
+  expect Stdout.out.contains("candidate") and Fs.files.is_empty()
 }
 
 test "Ctrl-C isn't a success" {
@@ -35,4 +36,38 @@ test "the terminal is put back after SIGTERM" {
 test "it says so if there's no terminal" {
   Terminal.attached = false
   expect main() == 1 and Log.lines.any(line => line.contains("can't use the terminal"))
+}
+
+fn exit_code_after(keys: Str) -> u8 {
+  Stdin.after(2s, keys)
+  main()
+}
+
+test "saved work carries on where it was, and needs no saving until there's a new move" {
+  run_as_written()
+  Stdin.after(1s, "\rt\r\x1b[Dxs")
+  expect exit_code_after("q") == 0 and Stdout.out.contains("in stepper.json")
+  expect exit_code_after("\x1b[D\rq") == 0 and Stdout.out.contains("branch 2 of 2")
+}
+
+test "the question before quitting can save, in the file that was named" {
+  run_as_written()
+  Env.arguments = ["mine.json"]
+  expect exit_code_after("\rtq\x1b2tqs") == 0
+  saved = notebook.load("mine.json") else panic("it wasn't saved")
+  expect saved.current().moves() == [:time_out(:s1), :time_out(:s2)]
+}
+
+test "if the save fails, it says so and doesn't quit" {
+  run_as_written()
+  Fs.free_bytes = 0
+  Stdin.after(1s, "\rtqs")
+  expect exit_code_after("\x03") == 130 and Stdout.out.contains("Not saved")
+}
+
+test "a damaged file is reported and left alone" {
+  run_as_written()
+  Fs.files["stepper.json"] = copy "shopping list".bytes
+  expect main() == 1 and Log.lines.any(line => line.contains("isn't a file of saved histories"))
+  expect Fs.files["stepper.json"] == "shopping list"
 }

@@ -3,6 +3,7 @@ import extra/term_ui as ui
 import extra/tui { Frame }
 import ./app { App }
 import ./lessons { Lesson }
+import ./notebook { Notebook }
 import ./scripts { parse_move }
 import ./view
 
@@ -17,14 +18,16 @@ pub const end = "\x1b[F"
 pub type Student { pub app: App, pub session: ui.Session }
 
 pub fn Student.new(lesson: Lesson = :warm_up) -> Student {
-  var app = App.new()
+  var app = App.new(Notebook.new())
   app.notebook.lesson = lesson
   Student { app, session: ui.Session.new((80, 24)) }
 }
 
 pub fn Student.frame(edit self) -> Frame {
   edit app = @app
-  @session.render((edit provider) => with ui.View = edit provider { view.show(edit app) })
+  @session.render((edit provider) => with ui.View = edit provider {
+    view.show(edit app, "unused.json")
+  })
 }
 
 // Returns the screen after these keys.

@@ -6,12 +6,13 @@ import ./compare
 import ./findings
 import ./help
 import ./menu
+import ./styles
 
 const min_columns = 80
 const min_rows = 24
 
 // This runs again after every key, so change the state only inside a handler.
-pub fn show(edit app: App) {
+pub fn show(edit app: App, file: Path) {
   ui.intercept_keys(_ => {
     app.notice.clear()
     false
@@ -25,7 +26,38 @@ pub fn show(edit app: App) {
     }
   })
 
-  if ui.is_pressed(:char('q')) { ui.quit() }
+  if ui.is_pressed(:char('s')) { _ = save(edit app, file) }
+  if ui.is_pressed(:char('q')) {
+    if app.has_unsaved_moves { app.is_confirming_quit = true } else { ui.quit() }
+  }
+
+  if app.is_confirming_quit { quit_dialog(edit app, file) }
+}
+
+// The board is where a notice is shown.
+fn save(edit app: App, file: Path) -> Bool {
+  app.page = :board
+  app.notebook.save(file) catch e {
+    app.notice = "Not saved: {e}"
+    return false
+  }
+
+  app.has_unsaved_moves = false
+  app.notice = "Saved every lesson's branches in {file.display()}."
+  true
+}
+
+fn quit_dialog(edit app: App, file: Path) {
+  ui.dialog("quit", "You have moves that aren't saved", width: :fixed(56), () => {
+    styles.key_row([("s", "save and quit"), ("n", "quit without saving"), ("Esc", "stay")])
+    if ui.is_pressed(:char('s')) {
+      app.is_confirming_quit = false
+      if save(edit app, file) { ui.quit() }
+    }
+
+    if ui.is_pressed(:char('n')) { ui.quit() }
+    if ui.is_pressed(:escape) { app.is_confirming_quit = false }
+  })
 }
 
 fn page(edit app: App) {

@@ -1,5 +1,5 @@
 import ./lessons { Lesson }
-import ./student { Student, escape }
+import ./student { Student, escape, home, left }
 
 test "help fits on the screen, and closes by Esc or its own key" {
   var student = Student.new()
@@ -25,10 +25,17 @@ test "no keys at any size make it panic" (
   var student = Student.new(lesson)
   for choice in choices.first_items(60) {
     _ = student.frame()
-    events = student.session.active_events().filter(event => event != :key(:char('q'), :plain))
+    events = student.session.active_events().filter(event => event is not :key(:char('q' | 's'), _))
     student.session.send_event(events[choice % events.size])
   }
 
   student.session.resize((columns, rows))
   _ = student.frame()
+}
+
+test "the question before quitting takes every key" {
+  var student = Student.new()
+  expect student.press("tq").contains("aren't saved")
+  _ = student.press("tq\rxl{left}{home}")
+  expect student.press(escape).contains("step 1 of 1") and not student.session.has_quit()
 }
