@@ -71,6 +71,7 @@ pub fn History.go_to(edit self, branch: Size, step: Size) {
 }
 
 pub fn History.play(edit self, move: Move) -> Landing {
+  claim succeeds == cluster.is_allowed((old self).now(), move)
   claim if succeeds { @past() == (old self).past() + [move] } else { self == old self }
   claim @missing == old @missing
 
