@@ -13,3 +13,15 @@
 5. Branching never disturbs the original history.
 6. What I save comes back as it was, and saving never loses a history that the file already had.
 7. Each lesson removes just one safeguard, and can be won.
+
+## Other rules
+- A server asks for votes when it times out. A leader sends heartbeats instead, as it also does when it wins.
+- A crash loses a server's role and its count of votes. Messages to and from it stay in flight, and one can't be delivered to it until it restarts.
+- A leader is stale once anyone has won a later term, even if that winner has crashed.
+- If several terms are broken in one branch, the checker reports the one that broke first. If a winner had too few votes, all of its votes are marked as responsible.
+- The first lesson is won by a stale leader, and the others by a failure. A lesson stays won if that happened at any moment of any branch.
+- A move from the past that some branch already has follows that branch, and makes no copy. Branches can't be deleted: to start afresh, name another file.
+- A save has every lesson's branches and the place in each. It also keeps any branches that only the file has, as when two copies of the program share it, and those appear at the next start.
+- Nothing is saved unasked. `q` asks first if there are unsaved moves, but Ctrl-C (exit code 130) or a signal leaves without saving.
+- A file that's damaged, or isn't this program's, is never overwritten. At the start, the program says why and exits with 1.
+- The program opens at the list of lessons, or where the student left off if the file exists.
