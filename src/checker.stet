@@ -53,12 +53,6 @@ spec fn lead_one_term(state: Cluster, a: Name, b: Name) -> Bool {
 // Returns the failure that happened first.
 fn first_failure(wins: [Win]) -> Failure? {
   for at, second in wins {
-    invariant every a in wins[..at] {
-      every b in wins[..at] {
-        if a.term == b.term { a.winner == b.winner }
-      }
-    }
-
     rival = wins[..at].first_where(win => win.term == second.term and win.winner != second.winner)
     if rival is some(first) { return Failure { first, second } }
   }
@@ -81,16 +75,7 @@ pub fn Failure.faults(self) -> List<Fault> {
   claim not result.is_empty()
   claim every fault in result { is_true_of(self, fault) }
 
-  proof if is_honest(@first) and is_honest(@second) { share_a_voter(@first, @second) }
   double_votes(@first, @second) + miscounts(@first) + miscounts(@second)
-}
-
-proof fn share_a_voter(first: Win, second: Win) {
-  require is_honest(first), is_honest(second)
-
-  claim any i in 0..3 {
-    any j in 0..3 { first.ballots[i].voter == second.ballots[j].voter }
-  }
 }
 
 pub spec fn is_true_of(found: Failure, fault: Fault) -> Bool {

@@ -112,12 +112,7 @@ pub fn History.merge(edit self, other: History) {
   claim every moves in other.branches { covers(@branches, moves) }
   claim @past() == (old self).past()
 
-  for at, moves in other.branches {
-    invariant @branch == old @branch and @step == old @step and are_kept(old @branches, @branches)
-    invariant every done in other.branches[..at] { covers(@branches, done) }
-
-    add_branch(edit @branches, moves)
-  }
+  for moves in other.branches { add_branch(edit @branches, moves) }
 }
 
 // Some branch goes through all of these moves.
@@ -145,8 +140,9 @@ pub fn rewinding_restores(original: History, moves: [Move]) -> Bool {
 
   var history = copy original
   for move in moves {
-    invariant history.missing == original.missing and original.branch < history.branches.size
-    invariant begins_with(history.branches[original.branch], original.past())
+    // The original branch only ever grows, so the moves up to that moment are still there.
+    invariant original.branch < history.branches.size
+      and begins_with(history.branches[original.branch], original.past())
 
     _ = history.play(move) catch _ { continue }
   }
