@@ -3,6 +3,8 @@
 import ./cluster { Cluster, Win }
 import ./server { Ballot, Name }
 
+part proofs/checker
+
 // Two servers won the same term.
 pub data Failure { first: Win, second: Win }
 
@@ -73,7 +75,7 @@ pub fn scare_in(state: Cluster) -> Scare? {
 // find.
 pub fn Failure.faults(self) -> List<Fault> {
   claim not result.is_empty()
-  claim every fault in result { is_true_of(self, fault) }
+  claim every fault: Fault { result.has(fault) == is_true_of(self, fault) }
 
   double_votes(@first, @second) + miscounts(@first) + miscounts(@second)
 }
@@ -110,17 +112,18 @@ fn double_votes(first: Win, second: Win) -> List<Fault> {
     fault is :double_vote(a, b) and is_double_vote(first, second, a, b)
   }
 
-  claim if result.is_empty() {
-    every a in first.ballots {
-      every b in second.ballots { not is_double_vote(first, second, a, b) }
+  claim every a in first.ballots {
+    every b in second.ballots {
+      if is_double_vote(first, second, a, b) { result.has(:double_vote(a, b)) }
     }
   }
 
   var faults = List<Fault>()
   for a in first.ballots {
-    if a.term != first.term { continue }
-    if second.ballots.first_where(b => b.voter == a.voter and b.term == second.term) is some(b) {
-      faults.push(:double_vote(a, b))
+    for b in second.ballots {
+      if a.voter == b.voter and a.term == first.term and b.term == second.term {
+        faults.push(:double_vote(a, b))
+      }
     }
   }
 
@@ -137,14 +140,18 @@ spec fn is_honest(win: Win) -> Bool {
 
 fn miscounts(win: Win) -> List<Fault> {
   claim every fault in result { is_miscount(win, fault) }
+  claim every fault: Fault {
+    if is_miscount(win, fault) { result.has(fault) }
+  }
+
   claim if result.is_empty() { is_honest(win) }
 
   var faults = List<Fault>()
   if win.ballots.size < 3 { faults.push(:too_few(win)) }
   for at, ballot in win.ballots {
     if ballot.term != win.term { faults.push(:wrong_term(win.winner, ballot)) }
-    if win.ballots[..at].first_where(other => other.voter == ballot.voter) is some(earlier) {
-      faults.push(:counted_twice(win.winner, earlier, ballot))
+    for earlier in win.ballots[..at] {
+      if earlier.voter == ballot.voter { faults.push(:counted_twice(win.winner, earlier, ballot)) }
     }
   }
 
@@ -153,11 +160,49 @@ fn miscounts(win: Win) -> List<Fault> {
 
 // The votes responsible, if this is a failure.
 pub fn Verdict.blamed(self) -> List<Ballot> {
+  claim if self is :failure(found) {
+    every ballot: Ballot {
+      result.has(ballot)
+        == (is_responsible(ballot, found.first, found.second)
+          or is_responsible(ballot, found.second, found.first))
+    }
+  }
+
+  claim if self is not :failure(_) { result.is_empty() }
+
   :failure(found) = self else return []
-  found.faults().flat_map(fault => fault.ballots())
+  faults = found.faults()
+  blamed = faults.flat_map(fault => fault.ballots())
+  prove every ballot: Ballot {
+    if is_responsible(ballot, found.first, found.second)
+        or is_responsible(ballot, found.second, found.first) {
+      is_explained(found, ballot)
+    }
+  } by {
+    has_fault(found, found.first, found.second, ballot)
+    has_fault(found, found.second, found.first, ballot)
+  }
+
+  blamed
+}
+
+// A vote is responsible if it helped `win`, and either shouldn't have counted or wasn't enough.
+// This doesn't mention faults, so that a slip in those can't hide here.
+pub spec fn is_responsible(ballot: Ballot, win: Win, rival: Win) -> Bool {
+  any at, counted in win.ballots {
+    counted == ballot
+      and (win.ballots.size * 2 < 5
+        or ballot.term != win.term
+        or (any other_at, other in win.ballots { other_at != at and other.voter == ballot.voter })
+        or (any other in rival.ballots {
+          other.voter == ballot.voter and other.term == rival.term
+        }))
+  }
 }
 
 fn Fault.ballots(self) -> List<Ballot> {
+  claim every ballot: Ballot { result.has(ballot) == involves(self, ballot) }
+
   match self {
     :double_vote(a, b) | :counted_twice(_, a, b) => [a, b]
     :wrong_term(_, ballot) => [ballot]

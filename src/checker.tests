@@ -49,6 +49,32 @@ test "a voter in both tallies isn't blamed for an honest vote in another term" {
   expect faults.all(fault => fault is :wrong_term(_, _))
 }
 
+test "every voter that backed both winners is traced" {
+  faults = faults_after("t1 t5 r12 r13 v21 v31 r52 r53 v25 v35", :one_vote)
+  expect faults is [:double_vote(a, _), :double_vote(b, _)] and (a.voter, b.voter) == (:s2, :s3)
+}
+
+test "both winners' miscounts are traced" {
+  faults = faults_after("t1 t5 r12 dv21 v21 v21 r54 dv45 v45 v45", :distinct_voters)
+  expect faults is [:counted_twice(:s1, a, _), :counted_twice(:s5, b, _)]
+    and (a.voter, b.voter) == (:s2, :s4)
+}
+
+// Each vote that's blamed, as its voter and the step at which it was counted.
+fn blamed_after(script: Str, missing: Safeguard) -> Text {
+  blamed = verdict(played(script, missing)).blamed()
+  blamed.sorted_by(it => it.counted_at).map(it => "{it.voter.label}@{it.counted_at}").join(" ")
+}
+
+test blamed_after {
+  "t1 t5 r12 r13 v21 v31 r52 r53 v25 v35", :one_vote                      => "S2@5 S3@6 S2@9 S3@10"
+  "t1 t5 r12 dv21 v21 v21 r54 dv45 v45 v45", :distinct_voters             => "S2@5 S2@6 S4@9 S4@10"
+  "t1 t5 r12 v21 r54 v45", :majority                                      => "S1@1 S5@2 S2@4 S4@6"
+  "t1 t5 r12 r13 v21 v31 r54 r51 v45 v15", :own_vote                      => "S1@1 S1@10"
+  "t1 r12 r13 t1 v21 v31 t5 t5 xr53 xr54 r53 r54 v35 v45", :current_votes => "S2@5 S3@6"
+  "t1 r12 v21 t5 t5 xr54 r54 v45", :majority                              => ""
+}
+
 // Whether the voter really gave this vote at the step that the ballot names.
 fn was_cast(ballot: Ballot, winner: Name, events: [Event]) -> Bool {
   event = events[ballot.cast_at - 1]
