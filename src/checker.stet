@@ -21,16 +21,25 @@ pub type Fault =
   | too_few(Win)
 
 pub fn verdict(state: Cluster) -> Verdict {
-  claim (result is :failure(_)) == any a in state.wins {
-    any b in state.wins { a.term == b.term and a.winner != b.winner }
-  }
-
+  claim (result is :failure(_)) == has_rivals(state.wins)
   claim if result is :failure(found) {
     state.wins.has(found.first)
       and state.wins.has(found.second)
       and found.first.term == found.second.term
       and found.first.winner != found.second.winner
   }
+
+  // It's the failure that happened first.
+  claim if result is :failure(found) {
+    any at, win in state.wins { win == found.second and not has_rivals(state.wins[..at]) }
+  }
+
+  // Short of a failure, it's a scare exactly when some leader is stale.
+  claim if result is not :failure(_) {
+    (result is :scare(_)) == any name: Name { is_stale(state, name) }
+  }
+
+  claim if result is :scare(found) { describes(found, state) }
 
   // There's no false alarm while every safeguard is on.
   claim if state.missing is none { result is not :failure(_) }
@@ -44,6 +53,26 @@ pub fn verdict(state: Cluster) -> Verdict {
 
   if first_failure(state.wins) is some(found) { return :failure(found) }
   if scare_in(state) is some(found) { :scare(found) } else { :calm }
+}
+
+// Two different servers won the same term.
+pub spec fn has_rivals(wins: [Win]) -> Bool {
+  any a in wins {
+    any b in wins { a.term == b.term and a.winner != b.winner }
+  }
+}
+
+// The server still leads a term, although a later one has been won.
+pub spec fn is_stale(state: Cluster, name: Name) -> Bool {
+  state.servers[Int(name)].role is :leader
+    and any win in state.wins { win.term > state.servers[Int(name)].term }
+}
+
+// The scare lists just the stale leaders, and a win of the highest term that has been won.
+pub spec fn describes(found: Scare, state: Cluster) -> Bool {
+  (every name: Name { found.stale.has(name) == is_stale(state, name) })
+    and state.wins.has(found.latest)
+    and every win in state.wins { win.term <= found.latest.term }
 }
 
 spec fn lead_one_term(state: Cluster, a: Name, b: Name) -> Bool {
@@ -63,6 +92,9 @@ fn first_failure(wins: [Win]) -> Failure? {
 }
 
 pub fn scare_in(state: Cluster) -> Scare? {
+  claim (result is not none) == any name: Name { is_stale(state, name) }
+  claim if result is some(found) { describes(found, state) }
+
   latest = try state.wins.max_by(win => win.term)
   stale = Name.all.filter(name => {
     state.server(name).role is :leader and state.server(name).term < latest.term

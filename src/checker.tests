@@ -21,6 +21,25 @@ test "a stale leader is only a scare, whatever is missing" {
   expect verdict(state) is :scare(found) and found.stale == [:s1] and found.latest.winner == :s2
 }
 
+test "a leader is stale even if the later term was won first, or its winner has crashed" {
+  state = played("t1 r12 r13 t2 r23 r24 v32 v42 v21 v31 {each("", "c2")}")
+  expect verdict(state) is :scare(found) and found.stale == [:s1] and found.latest.winner == :s2
+}
+
+test "every stale leader is listed, and none is stale just because a later term has begun" {
+  two_terms = "t1 r12 r13 v21 v31 t2 r23 r24 v32 v42 t3"
+  expect verdict(played(two_terms)) is :scare(found) and found.stale == [:s1]
+  state = played("{two_terms} r34 r35 v43 v53")
+  expect verdict(state) is :scare(later) and later.stale == [:s1, :s2] and later.latest.term == 3
+}
+
+test "of two broken terms, the one that broke first is reported" {
+  // S4's vote for S5 in term 1 is held back until term 2 has had two winners.
+  state = played("t1 t5 r12 v21 r54 t2 t4 r23 v32 r41 v14 v45", :majority)
+  expect state.wins.map(win => win.term) == [1, 2, 2, 1]
+  expect verdict(state) is :failure(found) and found.first.winner == :s2 and found.second.step == 11
+}
+
 test "a forgotten vote is traced to the voter that forgot" {
   expect faults_after("t1 t5 r12 r13 v21 v31 c3 u3 r53 r54 v35 v45", :saved_vote) == [
     :double_vote(
