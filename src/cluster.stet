@@ -65,7 +65,9 @@ pub spec fn has_won(wins: [Win], name: Name, term: Int) -> Bool {
 }
 
 pub fn Cluster.new(missing: Safeguard?) -> Cluster {
-  claim result.missing == missing
+  claim result.missing == missing and result.step == 0
+  claim result.in_flight.is_empty() and result.wins.is_empty()
+  claim every name: Name { result.servers[Int(name)] == Server {} }
 
   Cluster { missing, servers: [Server {}, Server {}, Server {}, Server {}, Server {}] }
 }
@@ -86,6 +88,17 @@ spec fn is_running(state: Cluster, name: Name) -> Bool {
   state.servers[Int(name)].role is not :down
 }
 
+pub spec fn becomes_leader(before: Cluster, after: Cluster, name: Name) -> Bool {
+  before.servers[Int(name)].role is not :leader and after.servers[Int(name)].role is :leader
+}
+
+pub spec fn is_record_of(win: Win, state: Cluster, name: Name) -> Bool {
+  win.winner == name
+    and win.step == state.step
+    and win.term == state.servers[Int(name)].term
+    and win.ballots == state.servers[Int(name)].tally
+}
+
 pub fn Cluster.apply(edit self, move: Move) -> Event {
   claim succeeds == is_allowed(old self, move)
   claim if fails { self == old self }
@@ -93,6 +106,33 @@ pub fn Cluster.apply(edit self, move: Move) -> Event {
 
   // No win is ever struck from the record.
   claim @wins.size >= (old @wins).size and @wins[..(old @wins).size] == old @wins
+
+  // A win is recorded exactly when a server becomes leader, with its term and the votes it counted.
+  claim every name: Name {
+    if becomes_leader(old self, self, name) {
+      @wins.size == (old @wins).size + 1 and is_record_of(@wins[@wins.size - 1], self, name)
+    }
+  }
+
+  claim (any name: Name { becomes_leader(old self, self, name) }) or @wins == old @wins
+
+  // A server that stays leader stays in the term that it won.
+  claim every name: Name {
+    if (old self).servers[Int(name)].role is :leader and @servers[Int(name)].role is :leader {
+      @servers[Int(name)].term == (old self).servers[Int(name)].term
+    }
+  }
+
+  // The event, which the screens retell, is true of its subject, and no other server changes.
+  claim if succeeds {
+    @step == old @step + 1
+      and result.before == (old self).servers[Int(result.subject)]
+      and result.after == @servers[Int(result.subject)]
+      and (result.what is :delivered(_, :won)) == becomes_leader(old self, self, result.subject)
+      and every name: Name {
+        name == result.subject or @servers[Int(name)] == (old self).servers[Int(name)]
+      }
+  }
 
   subject = @subject_of(move)
   before = copy @server(subject)

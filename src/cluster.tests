@@ -1,3 +1,4 @@
+import random
 import ./scripts { chosen_move, played }
 
 fn Cluster.traffic(self) -> Text {
@@ -70,4 +71,27 @@ test "with every safeguard on, no two servers ever lead the same term" (choices:
       if one.role is :leader { expect leaders.get_or_insert(one.term, position) == position }
     }
   }
+}
+
+test "in every lesson, the record has just the times that a server became leader" {
+  missing: Safeguard? = if each(true, false) { none } else { each(Safeguard.all) }
+  var rng = random.new(1), total = 0
+  for _ in 0..100 {
+    var state = Cluster.new(missing), seen = List<Win>()
+    for step in 1..=60 {
+      before = copy state
+      _ = state.apply(chosen_move(state, rng.below(10_000)))
+      for winner in Name.all {
+        one = state.server(winner)
+        if one.role is :leader and before.server(winner).role is not :leader {
+          seen.push(Win { winner, term: one.term, step, ballots: one.tally })
+        }
+      }
+    }
+
+    expect state.wins == seen
+    total += seen.size
+  }
+
+  expect total > 0
 }
