@@ -57,6 +57,10 @@ pub type Cluster {
     if @servers[Int(name)].role is :leader { has_won(@wins, name, @servers[Int(name)].term) }
   }
 
+  // A move raises the highest term by one at most, so a term can't overflow.
+  claim every name: Name { @servers[Int(name)].term <= @step }
+  claim @step >= 0 and every message in @in_flight { message.term <= @step }
+
   // This is why the first claim stays true.
   claim if @missing is none { is_sound(@servers, @in_flight, @wins, @cast) }
 
@@ -170,6 +174,13 @@ pub fn Cluster.apply(edit self, move: Move) -> Event {
   Event { what, subject, before, after: @server(subject) }
 }
 
+// The cluster after a move, or none if that's refused. A claim can't call `apply`, since it edits.
+pub fn Cluster.after(self, move: Move) -> Cluster? {
+  var next = copy self
+  _ = next.apply(move) catch _ { return none }
+  next
+}
+
 fn Cluster.subject_of(self, move: Move) -> Name {
   match move {
     :deliver(at) | :drop(at) | :duplicate(at) => {
@@ -181,6 +192,8 @@ fn Cluster.subject_of(self, move: Move) -> Name {
 }
 
 fn Cluster.time_out(edit self, name: Name) -> Reaction {
+  proved require @servers[Int(name)].term < @step
+
   edit sender = @servers[Int(name)]
   reaction = sender.time_out(name, @step, @missing)
   if reaction is :stood {
@@ -218,7 +231,7 @@ fn Cluster.deliver(edit self, at: Size) -> Reaction {
 }
 
 fn to_others(kind: Kind, from: Name, term: Int, step: Int) -> List<Message> {
-  claim every message in result { message.kind == kind }
+  claim every message in result { message.kind == kind and message.term == term }
 
   Name.all.filter(to => to != from).map(to => Message { kind, from, to, term, sent_at: step })
 }

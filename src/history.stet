@@ -13,6 +13,25 @@ pub type History {
   pub readonly step: Size = 0,
 }
   claim @branch < @branches.size and @step <= @branches[@branch].size
+  claim every moves in @branches { is_playable(@missing, moves) }
+
+// The cluster that these moves leave, or none if one of them is refused.
+pub spec fn outcome(missing: Safeguard?, moves: [Move]) -> Cluster? {
+  last = moves.last() else return Cluster.new(missing)
+  (try outcome(missing, moves[..moves.size - 1])).after(last)
+}
+
+pub spec fn is_playable(missing: Safeguard?, moves: [Move]) -> Bool {
+  outcome(missing, moves) is not none
+}
+
+pub proof fn start_is_playable(missing: Safeguard?, moves: [Move], count: Int) {
+  require is_playable(missing, moves), 0 <= count <= moves.size
+
+  claim is_playable(missing, moves[..count])
+
+  if count < moves.size { start_is_playable(missing, moves[..moves.size - 1], count) }
+}
 
 // Where a move went: onto the end of the branch, along one that had it already, or into a new one.
 pub type Landing = extended | retraced | branched
@@ -20,7 +39,11 @@ pub type Landing = extended | retraced | branched
 // Some moves' events, and the cluster that they leave.
 pub data Replay { state: Cluster, events: List<Event> }
 
-pub fn History.new(missing: Safeguard?) -> History { History { missing, branches: [[]] } }
+pub fn History.new(missing: Safeguard?) -> History {
+  claim result.missing == missing and result.branches.size == 1 and result.branches[0].is_empty()
+
+  History { missing, branches: [[]] }
+}
 
 // Rebuilds a history that comes from outside. Returns none unless every move is allowed and the
 // place exists.
@@ -30,33 +53,79 @@ pub fn History.restore(
   branch: Size,
   step: Size,
 ) -> History? {
+  claim (result is not none)
+    == (branch < branches.size
+      and step <= branches[branch].size
+      and every moves in branches { is_playable(missing, moves) })
+
+  claim if result is some(restored) {
+    restored.missing == missing
+      and restored.branches == branches
+      and restored.branch == branch
+      and restored.step == step
+  }
+
   if branch >= branches.size or step > branches[branch].size { return none }
   for moves in branches {
-    var state = Cluster.new(missing)
-    for move in moves {
-      _ = state.apply(move) catch _ { return none }
-    }
+    if not can_play(missing, moves) { return none }
   }
 
   History { missing, branches, branch, step }
 }
 
+fn can_play(missing: Safeguard?, moves: [Move]) -> Bool {
+  claim result == is_playable(missing, moves)
+
+  var state = Cluster.new(missing)
+  for at, move in moves {
+    invariant outcome(missing, moves[..at]) == state
+
+    proof if is_playable(missing, moves) { start_is_playable(missing, moves, at + 1) }
+    _ = state.apply(move) catch _ { return false }
+  }
+
+  true
+}
+
 // The whole of the current branch, including any moves that have been rewound.
 pub fn History.moves(self) -> [Move] { @branches[@branch] }
 
-pub fn History.past(self) -> [Move] { @branches[@branch][..@step] }
+pub fn History.past(self) -> [Move] {
+  claim result == @branches[@branch][..@step] and is_playable(@missing, result)
 
-pub fn History.now(self) -> Cluster { replay(@missing, @past()).state }
+  proof start_is_playable(@missing, @moves(), @step)
+  @branches[@branch][..@step]
+}
 
-// The moves have to come from a History.
+pub fn History.now(self) -> Cluster {
+  claim outcome(@missing, @past()) == result
+
+  replay(@missing, @past()).state
+}
+
 pub fn replay(missing: Safeguard?, moves: [Move]) -> Replay {
+  proved require is_playable(missing, moves)
+
+  claim never panics
+  claim outcome(missing, moves) == result.state and result.events.size == moves.size
+
   var state = Cluster.new(missing), events = List<Event>()
-  for move in moves { events.push(redo(edit state, move)) }
+  for at, move in moves {
+    invariant outcome(missing, moves[..at]) == state and events.size == at and state.step == at
+
+    proof start_is_playable(missing, moves, at + 1)
+    events.push(redo(edit state, move))
+  }
+
   Replay { state, events }
 }
 
 // Makes the next move of a branch that's being replayed.
 pub fn redo(edit state: Cluster, move: Move) -> Event {
+  proved require cluster.is_allowed(state, move)
+
+  claim (old state).after(move) == state
+
   state.apply(move) catch _ { panic("a history only records moves that are allowed") }
 }
 

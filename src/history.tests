@@ -88,3 +88,13 @@ test "a merge lengthens a branch, adds a new one and skips one that's already th
   expect history.branches == recorded("t1 t2 t3").branches + recorded("t1 c1").branches
   expect history.now() == played("t1 t2")
 }
+
+test "a restored history is checked to the end of every branch, by its own lesson's rules" {
+  // Only if two votes win are there heartbeats, and so a seventh message to drop.
+  moves = copy recorded("t1 r12 v21 xh15", :majority).moves()
+  branches: List<List<Move>> = if each(true, false) { [moves, []] } else { [[], moves] }
+  place: Size = each(0, 1)
+  expect History.restore(:majority, branches, place, 0) is some(restored)
+    and (restored.missing, restored.branches, restored.branch) == (:majority, branches, place)
+  expect History.restore(each(none, :one_vote), branches, place, 0) is none
+}

@@ -115,7 +115,10 @@ pub fn Lesson.is_won_in(self, tried: History) -> Bool {
     }
 
     var state = Cluster.new(tried.missing)
-    for move in moves {
+    for at, move in moves {
+      invariant history.outcome(tried.missing, moves[..at]) == state
+
+      proof history.start_is_playable(tried.missing, moves, at + 1)
       event = history.redo(edit state, move)
       if event.what is :delivered(_, :won) and checker.scare_in(state) is not none { return true }
     }
