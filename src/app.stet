@@ -45,7 +45,7 @@ pub fn App.show_hint(edit self) {
 
 pub fn App.play(edit self, move: Move) {
   left = @history().branch
-  landing = @notebook.current().play(move) catch reason {
+  landing = @notebook.play(move) catch reason {
     @notice = wording.refusal(reason)
     return
   }
@@ -78,7 +78,7 @@ pub fn App.turn_branch(edit self, by: Int) {
 
 // Also selects whatever the next move acted on, so that it's easy to treat it differently.
 pub fn App.go_to(edit self, branch: Size, step: Size) {
-  @notebook.current().go_to(branch, step)
+  @notebook.go_to(branch, step)
   next = @history().moves().get(step) else return
   match next {
     :deliver(at) | :drop(at) | :duplicate(at) => @message = at

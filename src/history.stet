@@ -179,7 +179,7 @@ pub fn History.merge(edit self, other: History) {
 
   claim every moves in old @branches { covers(@branches, moves) }
   claim every moves in other.branches { covers(@branches, moves) }
-  claim @past() == (old self).past()
+  claim @past() == (old self).past() and @missing == old @missing
 
   for moves in other.branches { add_branch(edit @branches, moves) }
 }

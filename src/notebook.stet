@@ -3,10 +3,13 @@
 import io
 import json { Json }
 import ./cluster { Move }
-import ./history { History }
+import ./history { History, Landing }
 import ./lessons { Lesson }
 
 pub type Notebook { pub lesson: Lesson = :warm_up, histories: List<History> }
+  // Each lesson has a history, which is played without that lesson's safeguard.
+  claim @histories.size == Lesson.all.size
+  claim every lesson: Lesson { @histories[Int(lesson)].missing == lesson.missing }
 
 data SavedNotebook { lesson: Lesson, histories: List<SavedHistory> }
 data SavedHistory { lesson: Lesson, branch: Size, step: Size, branches: List<List<Move>> }
@@ -32,9 +35,27 @@ pub fn Notebook.new() -> Notebook {
   Notebook { histories: Lesson.all.map(lesson => History.new(lesson.missing)) }
 }
 
-pub fn Notebook.history_of(self, lesson: Lesson) -> edit History { @histories[Int(lesson)] }
+pub fn Notebook.history_of(self, lesson: Lesson) -> read History { @histories[Int(lesson)] }
 
-pub fn Notebook.current(self) -> edit History { @histories[Int(@lesson)] }
+pub fn Notebook.current(self) -> read History { @histories[Int(@lesson)] }
+
+pub fn Notebook.play(edit self, move: Move) -> Landing {
+  claim keeps_other_lessons(old self, self)
+
+  @histories[Int(@lesson)].play(move)
+}
+
+pub fn Notebook.go_to(edit self, branch: Size, step: Size) {
+  claim keeps_other_lessons(old self, self)
+
+  @histories[Int(@lesson)].go_to(branch, step)
+}
+
+pub spec fn keeps_other_lessons(before: Notebook, after: Notebook) -> Bool {
+  after.lesson == before.lesson and every other: Lesson {
+    other == before.lesson or after.history_of(other) == before.history_of(other)
+  }
+}
 
 // Returns none if there's no such file yet.
 pub fn load(path: Path) -> Notebook? {

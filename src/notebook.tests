@@ -16,12 +16,12 @@ type Action = move(u16) | rewind(u8, u8) | open(Lesson)
 test "what's saved comes back exactly" (actions: List<Action>) {
   var notebook = Notebook.new()
   for action in actions {
-    edit tried = notebook.current()
+    tried = notebook.current()
     match action {
-      :move(choice) => _ = tried.play(chosen_move(tried.now(), choice))
+      :move(choice) => _ = notebook.play(chosen_move(tried.now(), choice))
       :rewind(choice, step) => {
         branch = choice % tried.branches.size
-        tried.go_to(branch, step % (tried.branches[branch].size + 1))
+        notebook.go_to(branch, step % (tried.branches[branch].size + 1))
       }
       :open(lesson) => notebook.lesson = lesson
     }
@@ -101,4 +101,12 @@ test "a crash or a failing disk leaves the old work or the new" {
   Disk.restart(Sim.below(9))
   found = load("work.json")
   expect found == later or (found == earlier and not is_saved)
+}
+
+test "a lesson keeps its own rules, whether it's new, loaded or absent from the file" {
+  lesson = each(Lesson.all)
+  loaded = decode(each(Notebook.new().encode(), `{"lesson":"echo","histories":[]}`))
+  for notebook in [Notebook.new(), loaded] {
+    expect notebook.history_of(lesson).now().missing == lesson.missing
+  }
 }
