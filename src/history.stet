@@ -177,11 +177,22 @@ pub fn History.play(edit self, move: Move) -> Landing {
 pub fn History.merge(edit self, other: History) {
   require other.missing == @missing
 
-  claim every moves in old @branches { covers(@branches, moves) }
-  claim every moves in other.branches { covers(@branches, moves) }
+  claim is_merged(self, old self, other)
   claim @past() == (old self).past() and @missing == old @missing
 
   for moves in other.branches { add_branch(edit @branches, moves) }
+}
+
+// `all` has the branches of both and no others. Each of mine keeps its number, and I keep my place.
+// If theirs had nothing new, it's exactly mine.
+pub spec fn is_merged(all: History, mine: History, theirs: History) -> Bool {
+  are_kept(mine.branches, all.branches)
+    and (every moves in theirs.branches { covers(all.branches, moves) })
+    and (every moves in all.branches { mine.branches.has(moves) or theirs.branches.has(moves) })
+    and (all.branch == mine.branch and all.step == mine.step)
+    and if every moves in theirs.branches { covers(mine.branches, moves) } {
+      all.branches == mine.branches
+    }
 }
 
 // Some branch goes through all of these moves.
@@ -189,12 +200,14 @@ pub spec fn covers(branches: [List<Move>], moves: [Move]) -> Bool {
   any branch in branches { begins_with(branch, moves) }
 }
 
-spec fn are_kept(before: [List<Move>], after: [List<Move>]) -> Bool {
+pub spec fn are_kept(before: [List<Move>], after: [List<Move>]) -> Bool {
   before.size <= after.size and every index, moves in before { begins_with(after[index], moves) }
 }
 
 fn add_branch(edit branches: List<List<Move>>, moves: [Move]) {
   claim are_kept(old branches, branches) and covers(branches, moves)
+  claim every known in branches { known == moves or (old branches).has(known) }
+  claim if covers(old branches, moves) { branches == old branches }
 
   if branches.any(known => begins_with(known, moves)) { return }
   match branches.find_where(known => begins_with(moves, known)) {

@@ -10,6 +10,9 @@ import ./app { App }
 import ./notebook
 import ./view
 
+// A save is the only way that a file changes.
+claim never uses files except [files.read, notebook.Notebook.save]
+
 // Steps through a leader election, with you as the network.
 data Options {
   file: cli.File?,  // where histories are saved, which is otherwise stepper.json

@@ -66,29 +66,94 @@ pub fn load(path: Path) -> Notebook? {
 // Keeps any branches that only the file has, as when two copies of the program share it. A file
 // that's damaged is left alone.
 pub fn Notebook.save(self, path: Path) {
-  io.update(path, wait: save_wait, contents => {
-    var all = copy self
-    if contents is some(bytes) {
-      for at, theirs in decode(bytes).histories { all.histories[at].merge(theirs) }
+  claim never uses files except [io.update]
+
+  io.update(path, wait: save_wait, contents => @saved_over(contents).into_bytes())
+}
+
+// What a save writes, given what the file has.
+fn Notebook.saved_over(self, contents: [u8]?) -> Text {
+  claim if contents is none { succeeds and stores(result, self) }
+  claim if contents is some(bytes) {
+    if decode(bytes) returns theirs {
+      succeeds and any all: Notebook { stores(result, all) and is_merged(all, self, theirs) }
+    } else {
+      fails
+    }
+  }
+
+  var all = copy self
+  if contents is some(bytes) { all.merge(decode(bytes)) }
+  all.encode()
+}
+
+fn Notebook.merge(edit self, other: Notebook) {
+  claim is_merged(self, old self, other)
+
+  for at, theirs in other.histories {
+    invariant @lesson == old @lesson and @histories.size == other.histories.size
+    invariant every i in 0..at {
+      history.is_merged(@histories[i], (old @histories)[i], other.histories[i])
     }
 
-    all.encode().into_bytes()
-  })
+    invariant every i in at..other.histories.size { @histories[i] == (old @histories)[i] }
+
+    @histories[at].merge(theirs)
+  }
+}
+
+spec fn is_merged(all: Notebook, mine: Notebook, theirs: Notebook) -> Bool {
+  all.lesson == mine.lesson and every lesson: Lesson {
+    history.is_merged(all.history_of(lesson), mine.history_of(lesson), theirs.history_of(lesson))
+  }
 }
 
 fn Notebook.encode(self) -> Text {
+  claim stores(result, self)
+
+  json.encode(@to_saved())
+}
+
+fn decode(bytes: [u8]) -> Notebook {
+  // What's saved comes back as it was.
+  claim every original: Notebook {
+    if stores(bytes, original) { succeeds and result == original }
+  }
+
+  saved = json.decode_saved<SavedNotebook>(bytes) catch problem { fail Damage.not_ours(problem) }
+  from_saved(saved)
+}
+
+fn Notebook.to_saved(self) -> SavedNotebook {
+  claim is_saved_form(result, self)
+
   histories = Lesson.all.map(lesson => {
     tried = @history_of(lesson)
     SavedHistory { lesson, branch: tried.branch, step: tried.step, branches: tried.branches }
   })
 
-  json.encode(SavedNotebook { lesson: @lesson, histories })
+  SavedNotebook { lesson: @lesson, histories }
 }
 
-fn decode(bytes: [u8]) -> Notebook {
-  saved = json.decode_saved<SavedNotebook>(bytes) catch problem { fail Damage.not_ours(problem) }
+fn from_saved(saved: SavedNotebook) -> Notebook {
+  claim every original: Notebook {
+    if is_saved_form(saved, original) { succeeds and result == original }
+  }
+
+  // Nothing that a file has is passed over.
+  claim if succeeds {
+    result.lesson == saved.lesson
+      and every entry in saved.histories { is_entry_for(entry, result.history_of(entry.lesson)) }
+  }
+
   var notebook = Notebook { ..Notebook.new(), lesson: saved.lesson }, seen = List<Lesson>()
-  for entry in saved.histories {
+  for at, entry in saved.histories {
+    invariant notebook.lesson == saved.lesson
+    invariant seen.size == at and every i in 0..at { seen[i] == saved.histories[i].lesson }
+    invariant every done in saved.histories[..at] {
+      is_entry_for(done, notebook.histories[Int(done.lesson)])
+    }
+
     lesson = entry.lesson
     if seen.has(lesson) { fail Damage.repeated(lesson) }
     seen.push(lesson)
@@ -98,4 +163,21 @@ fn decode(bytes: [u8]) -> Notebook {
   }
 
   notebook
+}
+
+// These bytes are a file of this notebook.
+spec fn stores(bytes: [u8], notebook: Notebook) -> Bool {
+  any saved: SavedNotebook { json.spells(bytes, saved) and is_saved_form(saved, notebook) }
+}
+
+spec fn is_saved_form(saved: SavedNotebook, notebook: Notebook) -> Bool {
+  saved.lesson == notebook.lesson
+    and saved.histories.size == notebook.histories.size
+    and every at, entry in saved.histories {
+      Int(entry.lesson) == at and is_entry_for(entry, notebook.histories[at])
+    }
+}
+
+spec fn is_entry_for(entry: SavedHistory, tried: History) -> Bool {
+  entry.branches == tried.branches and entry.branch == tried.branch and entry.step == tried.step
 }

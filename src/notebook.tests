@@ -51,6 +51,21 @@ test "a save keeps what another copy has saved" {
   expect all.history_of(:late_mail).branches == recorded("c3").branches
 }
 
+test "a save keeps my lesson and my place, and saving again changes nothing" {
+  with_script(:echo, "t1 t2 t3").save("work.json")
+  with_script(:late_mail, "c3").save("work.json")
+  var mine = with_script(:echo, "t1 t2")
+  mine.go_to(0, 1)
+  mine.save("work.json")
+  first = copy Fs.files["work.json"]
+
+  all = load("work.json") else panic("it wasn't saved")
+  expect all.lesson is :echo and all.current().past() == [:time_out(:s1)]
+  expect all.current().branches == recorded("t1 t2 t3").branches
+  mine.save("work.json")
+  expect Fs.files["work.json"] == first
+}
+
 test "a history that couldn't have happened is refused" {
   place = each(
     `"branch":0,"step":0,"branches":[]`,
@@ -73,6 +88,30 @@ test "a file that isn't ours is neither loaded nor overwritten" {
   expect load("work.json") fails Damage.not_ours(_)
   expect Notebook.new().save("work.json") fails Damage.not_ours(_)
   expect Fs.files["work.json"] == text
+}
+
+test "a file that's cut short, or has an impossible move, isn't overwritten" {
+  whole = with_script(:echo, "t1 r12").encode()
+  text = each(whole.replace("time_out", "restart"), copy whole.first_bytes(whole.size - 1))
+  Fs.files["work.json"] = copy text.bytes
+  expect Notebook.new().save("work.json") fails Damage.impossible(:echo) | Damage.not_ours(_)
+  expect Fs.files["work.json"] == text
+}
+
+test "a file that can't be read isn't taken to be missing" {
+  io.make_folders("work.json")
+  expect load("work.json") fails io.Error { .. }
+}
+
+test "on a sound disk, saves of one lesson at the same time all succeed" {
+  scripts: List<Text> = ["t1 t2", "t1 c1", "c3"]
+  simulate(only: [], () => {
+    _ = tasks.map(scripts, script => with_script(:echo, script).save("work.json"))
+  })
+
+  all = load("work.json") else panic("it wasn't saved")
+  expect all.current().branches.size == 3
+  expect scripts.all(script => all.current().branches.has(recorded(script).branches[0]))
 }
 
 test "saves at the same time are all kept" {
