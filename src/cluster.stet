@@ -3,7 +3,7 @@
 import json { Json }
 import ./server { Ballot, Kind, Message, Name, Reaction, Role, Safeguard, Server }
 
-part proofs/cluster
+part real_votes, proofs/cluster
 
 // A message is named by its position among those in flight.
 pub type Move =
@@ -137,6 +137,10 @@ pub fn Cluster.apply(edit self, move: Move) -> Event {
         name == result.subject or @servers[Int(name)] == (old self).servers[Int(name)]
       }
   }
+
+  // No vote appears from nowhere, in flight or in a tally.
+  claim if succeeds { explains_votes_sent(result, old self, self) }
+  claim if succeeds { explains_votes_counted(result, old self, self) }
 
   subject = @subject_of(move)
   before = copy @server(subject)

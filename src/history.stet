@@ -108,10 +108,12 @@ pub fn replay(missing: Safeguard?, moves: [Move]) -> Replay {
 
   claim never panics
   claim outcome(missing, moves) == result.state and result.events.size == moves.size
+  claim cluster.are_votes_real(result.state, result.events)
 
   var state = Cluster.new(missing), events = List<Event>()
   for at, move in moves {
     invariant outcome(missing, moves[..at]) == state and events.size == at and state.step == at
+    invariant cluster.are_votes_real(state, events)
 
     proof start_is_playable(missing, moves, at + 1)
     events.push(redo(edit state, move))
