@@ -1,8 +1,10 @@
 // The lessons: which safeguard each one removes, what it tells the student, and when it's won.
 import ./checker
-import ./cluster { Cluster }
+import ./cluster { Cluster, Move }
 import ./history { History }
-import ./server { Safeguard }
+import ./server { Name, Safeguard }
+
+part proofs/lessons
 
 pub table Lesson | missing: Safeguard? | title: Str {
   warm_up        | none                | "A harmless scare"
@@ -101,28 +103,57 @@ pub table hints(lesson: Lesson) -> [Str; 3] {
   ]
 }
 
+// The first lesson's goal is a stale leader, and any other's is two winners of one term.
+pub spec fn is_goal(lesson: Lesson, state: Cluster) -> Bool {
+  if lesson is :warm_up {
+    any name: Name { checker.is_stale(state, name) }
+  } else {
+    checker.has_rivals(state.wins)
+  }
+}
+
+pub spec fn reaches_goal(lesson: Lesson, missing: Safeguard?, moves: [Move]) -> Bool {
+  any step in 0..=moves.size {
+    history.outcome(missing, moves[..step]) is some(state) and is_goal(lesson, state)
+  }
+}
+
 pub fn Lesson.is_met_by(self, state: Cluster) -> Bool {
+  claim if self is not :warm_up or state.missing is none { result == is_goal(self, state) }
+
   verdict = checker.verdict(state)
   if self is :warm_up { verdict is :scare(_) } else { verdict is :failure(_) }
 }
 
 // A lesson stays won if its goal was met at any moment of any branch.
 pub fn Lesson.is_won_in(self, tried: History) -> Bool {
-  tried.branches.any(moves => {
-    // A failure lasts to the end of its branch, but a scare starts with a win and may pass.
-    if self is not :warm_up {
-      return @is_met_by(history.replay(tried.missing, moves).state)
-    }
+  claim result == any moves in tried.branches { reaches_goal(self, tried.missing, moves) }
 
-    var state = Cluster.new(tried.missing)
-    for at, move in moves {
-      invariant history.outcome(tried.missing, moves[..at]) == state
+  tried.branches.any(moves => @is_won_by(tried.missing, moves))
+}
 
-      proof history.start_is_playable(tried.missing, moves, at + 1)
-      event = history.redo(edit state, move)
-      if event.what is :delivered(_, :won) and checker.scare_in(state) is not none { return true }
-    }
+fn Lesson.is_won_by(self, missing: Safeguard?, moves: [Move]) -> Bool {
+  proved require history.is_playable(missing, moves)
 
-    false
-  })
+  claim result == reaches_goal(self, missing, moves)
+
+  // A failure lasts to the end of its branch, but a scare starts with a win and may pass.
+  if self is not :warm_up {
+    proof failure_lasts(self, missing, moves)
+    return @is_met_by(history.replay(missing, moves).state)
+  }
+
+  var state = Cluster.new(missing)
+  for at, move in moves {
+    invariant history.outcome(missing, moves[..at]) == state
+    invariant not is_goal(self, state)
+    invariant not reaches_goal(self, missing, moves[..at])
+
+    proof history.start_is_playable(missing, moves, at + 1)
+    proof last_step(self, missing, moves[..at + 1])
+    event = history.redo(edit state, move)
+    if event.what is :delivered(_, :won) and checker.scare_in(state) is not none { return true }
+  }
+
+  false
 }
