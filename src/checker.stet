@@ -1,6 +1,7 @@
 // Watches for two winners of one term, and traces such a failure to the votes responsible. It
 // judges only by what happened, and never looks at which safeguard is missing.
 import ./cluster { Cluster, Win }
+import ./history { History }
 import ./server { Ballot, Name }
 
 part proofs/checker
@@ -79,6 +80,34 @@ spec fn lead_one_term(state: Cluster, a: Name, b: Name) -> Bool {
   state.servers[Int(a)].role is :leader
     and state.servers[Int(b)].role is :leader
     and state.servers[Int(a)].term == state.servers[Int(b)].term
+}
+
+// The same rule with no trust in the record: it's a failure exactly when two servers have led one
+// term, at any two moments up to now.
+pub proof fn fails_just_for_two_leaders(tried: History) {
+  claim (verdict(tried.now()) is :failure(_)) == any term: Int {
+    any a: Name {
+      any b: Name {
+        a != b
+          and history.has_led(tried.missing, tried.past(), a, term)
+          and history.has_led(tried.missing, tried.past(), b, term)
+      }
+    }
+  }
+
+  prove every term: Int {
+    every name: Name {
+      cluster.has_won(tried.now().wins, name, term)
+        == history.has_led(tried.missing, tried.past(), name, term)
+    }
+  } by {
+    history.record_is_true(tried.missing, tried.past(), name, term)
+  }
+
+  if verdict(tried.now()) is :failure(found) {
+    prove history.has_led(tried.missing, tried.past(), found.first.winner, found.first.term)
+    prove history.has_led(tried.missing, tried.past(), found.second.winner, found.first.term)
+  }
 }
 
 // Returns the failure that happened first.

@@ -3,7 +3,7 @@
 // Only moves are stored. The cluster at any moment is worked out by replaying the moves before it,
 // so a rewind has no state that it could forget to restore.
 import ./cluster { Cluster, Event, Move }
-import ./server { Safeguard }
+import ./server { Name, Safeguard }
 
 pub type History {
   pub readonly missing: Safeguard?,
@@ -129,6 +129,29 @@ pub fn redo(edit state: Cluster, move: Move) -> Event {
   claim (old state).after(move) == state
 
   state.apply(move) catch _ { panic("a history only records moves that are allowed") }
+}
+
+// At some moment of these moves, this server was the leader of this term.
+pub spec fn has_led(missing: Safeguard?, moves: [Move], name: Name, term: Int) -> Bool {
+  any step in 0..=moves.size {
+    outcome(missing, moves[..step]) is some(state)
+      and state.servers[Int(name)].role is :leader
+      and state.servers[Int(name)].term == term
+  }
+}
+
+// The record of wins has everyone who has ever led a term, and nobody else.
+pub proof fn record_is_true(missing: Safeguard?, moves: [Move], name: Name, term: Int) {
+  claim if outcome(missing, moves) is some(state) {
+    cluster.has_won(state.wins, name, term) == has_led(missing, moves, name, term)
+  }
+
+  prove moves[..moves.size] == moves
+
+  if moves.size > 0 {
+    record_is_true(missing, moves[..moves.size - 1], name, term)
+    prove every step in 0..moves.size { moves[..moves.size - 1][..step] == moves[..step] }
+  }
 }
 
 pub fn History.go_to(edit self, branch: Size, step: Size) {
