@@ -2,6 +2,8 @@
 //
 // Each rule that a lesson can remove is marked by a test of `missing`.
 
+part proofs/server
+
 pub table Name | label: Str {
   s1           | "S1"
   s2           | "S2"
