@@ -44,6 +44,10 @@ pub fn App.show_hint(edit self) {
 }
 
 pub fn App.play(edit self, move: Move) {
+  // A new move always counts as unsaved, so that quitting asks about it.
+  claim @has_unsaved_moves
+    == (old @has_unsaved_moves or @history().branches != (old self).history().branches)
+
   left = @history().branch
   landing = @notebook.play(move) catch reason {
     @notice = wording.refusal(reason)

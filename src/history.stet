@@ -15,6 +15,11 @@ pub type History {
   claim @branch < @branches.size and @step <= @branches[@branch].size
   claim every moves in @branches { is_playable(@missing, moves) }
 
+  // Nothing shortens, alters or renumbers a branch.
+  claim every method {
+    are_kept(old @branches, @branches) and @missing == old @missing
+  }
+
 // The cluster that these moves leave, or none if one of them is refused.
 pub spec fn outcome(missing: Safeguard?, moves: [Move]) -> Cluster? {
   last = moves.last() else return Cluster.new(missing)
@@ -174,6 +179,17 @@ pub fn History.play(edit self, move: Move) -> Landing {
   claim every index, moves in old @branches {
     @branches[index] == moves
       or (index == old @branch and old @step == moves.size and @branches[index] == moves + [move])
+  }
+
+  // The landing tells whether there's anything new to save.
+  claim if succeeds { (result is :retraced) == (@branches == old @branches) }
+  claim if succeeds {
+    (result is :branched) == (@branches.size > (old @branches).size)
+  }
+
+  // A move from the past that some branch already has makes no copy.
+  claim if succeeds and old @step < (old self).moves().size {
+    (result is :retraced) == covers(old @branches, @past())
   }
 
   var trial = @now()

@@ -1,5 +1,7 @@
+import random
+import ./cluster { Move }
 import ./lessons { Lesson }
-import ./student { Student, escape, home, left }
+import ./student { Student, down, end, escape, home, left, right, up }
 
 test "help fits on the screen, and closes by Esc or its own key" {
   var student = Student.new()
@@ -31,6 +33,67 @@ test "no keys at any size make it panic" (
 
   student.session.resize((columns, rows))
   _ = student.frame()
+}
+
+// Keys that play, rewind, or change the branch, the page or the lesson.
+const working_keys: List<Text> = [
+  "t",
+  "t",
+  "\r",
+  "\r",
+  "\r",
+  "x",
+  "d",
+  "c",
+  "1",
+  "2",
+  "3",
+  left,
+  left,
+  left,
+  right,
+  home,
+  end,
+  "[",
+  "]",
+  up,
+  down,
+  "b",
+  "f",
+  "w",
+  "l",
+  "h",
+  "?",
+  escape,
+]
+
+fn all_branches(student: Student) -> List<List<List<Move>>> {
+  Lesson.all.map(lesson => student.app.notebook.history_of(lesson).branches)
+}
+
+test "no key disturbs a branch of any lesson, or adds a move that isn't counted as unsaved" {
+  var rng = random.new(each(0..4)), student = Student.new(:echo), forks = 0
+  for _ in 0..400 {
+    before = all_branches(student)
+    student.app.has_unsaved_moves = false
+    _ = student.press(working_keys[rng.below(working_keys.size)])
+    after = all_branches(student)
+    expect student.app.has_unsaved_moves == (after != before)
+    for lesson, branches in before {
+      expect after[lesson] == branches or lesson == Int(student.app.notebook.lesson)
+      for at, moves in branches { expect after[lesson][at].first_items(moves.size) == moves }
+      forks += after[lesson].size - branches.size
+    }
+  }
+
+  expect forks > 0
+}
+
+test "only a save stops q from asking about unsaved moves" {
+  var student = Student.new()
+  _ = student.press("t")
+  _ = student.press(each(left, "{left}t", "l{down}\r", "b\r", "bf", "w", "h", "]", "2c\r"))
+  expect student.press("q").contains("aren't saved") and not student.session.has_quit()
 }
 
 test "the question before quitting takes every key" {
