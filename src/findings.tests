@@ -1,4 +1,7 @@
+import random
 import ./lessons { Lesson }
+import ./scripts { chosen_move }
+import ./server { Name }
 import ./student { Student, escape, left }
 
 const forgotten_vote = "t1 t5 r12 r13 v21 v31 c3 u3 r53 r54 v35 v45"
@@ -49,4 +52,100 @@ test "each other kind of fault has its own explanation" {
   )
   var student = Student.new(lesson)
   expect student.play(script).contains(expected) and student.press("w").contains(expected)
+}
+
+test "every vote responsible is marked, for both winners" {
+  (lesson, script, first_row, second_row) = each(
+    (Lesson.generous_voter, "t1 t5 r12 r13 v21 v31 r52 r53 v25 v35", "S1 S2! S3!", "S5 S2! S3!"),
+    (Lesson.echo, "t1 t5 r12 dv21 v21 v21 r54 dv45 v45 v45", "S1 S2! S2!", "S5 S4! S4!"),
+    (Lesson.two_is_enough, "t1 t5 r12 v21 r54 v45", "S1! S2!", "S5! S4!"),
+  )
+  var student = Student.new(lesson)
+  screen = student.play(script)
+  expect screen.contains(": {first_row} ") and screen.contains(": {second_row} ")
+  expect student.press("w").count("← responsible") == 4
+}
+
+test "a leader that wins its term after a later one was won is shown as stale" {
+  var student = Student.new()
+  screen = student.play("t1 r12 r13 t2 r23 r24 v32 v42 v21 v31")
+  expect screen.contains("Harmless: a stale leader") and screen.contains("✓ Lesson won!")
+  expect screen.lines().any(row => row.starts_with("│stale ★") and row.count("leader ★") == 1)
+  expect student.press("w").contains("S1 still leads term 1, but S2 has won term 2.")
+}
+
+// Plays at random until a term has two winners, on a screen that has room for every step.
+fn broken_at_random(lesson: Lesson, edit rng: random.Rng) -> Student {
+  loop {
+    var state = Cluster.new(lesson.missing), moves = List<cluster.Move>()
+    for _ in 0..60 {
+      move = chosen_move(state, rng.below(10_000))
+      _ = state.apply(move)
+      moves.push(move)
+    }
+
+    if checker.verdict(state) is :failure(_) {
+      var student = Student.new(lesson)
+      student.session.resize((200, 100))
+      for move in moves { student.app.play(move) }
+      return student
+    }
+  }
+}
+
+// The timeline's flags, as each one's lane and step.
+fn flags_on(screen: Str) -> Set<(Name, Int)> {
+  var flags = Set<(Name, Int)>()
+  for name in Name.all {
+    lane = screen.lines().first_where(row => row.starts_with(" {name.label}  ─"))
+    for column, char in (lane else panic("it has no lane")).char_list() {
+      if char == '!' { flags.add((name, (column - 4) / 3)) }
+    }
+  }
+
+  flags
+}
+
+test "the panel, the timeline and the trace all mark just the votes that the checker blames" {
+  lesson = each(Lesson.all[1..])
+  var rng = random.new(1)
+  for _ in 0..3 {
+    var student = broken_at_random(lesson, edit rng)
+    verdict = checker.verdict(student.app.history().now())
+    :failure(found) = verdict else panic("the election didn't break")
+    blamed = verdict.blamed()
+    (board, trace) = (student.press(""), student.press("w"))
+
+    expect flags_on(board) == Set.of(blamed.map(it => (it.voter, it.cast_at)))
+    for win in [found.first, found.second] {
+      voters = win.ballots.map(it => "{it.voter.label}{if blamed.has(it) { "!" } else { "" }}")
+      expect board.contains(
+        "{win.winner.label} won t{win.term} at step {win.step}: {voters.join(" ")}  "
+      )
+      for it in win.ballots {
+        mark = if blamed.has(it) { "← responsible" } else { "  " }
+        expect trace.contains(
+          "{it.voter.label}'s vote in term {it.term}, cast at step {it.cast_at}, counted at {it.counted_at}  {mark}"
+        )
+      }
+    }
+
+    expect found.faults().all(fault => trace.contains(fault_summary(fault)))
+    _ = student.press("\r")
+    expect blamed.map(it => it.cast_at).max() == Int(student.app.history().step)
+  }
+}
+
+test "a miscount is retold by the steps that it took" {
+  (lesson, script, steps) = each(
+    (Lesson.two_is_enough, "t1 t5 r12 v21 r54 v45", "4 6"),
+    (Lesson.echo, "t1 t5 r12 dv21 v21 v21 r54 dv45 v45 v45", "5 6 9 10"),
+    (Lesson.late_mail, "t1 r12 r13 t1 v21 v31 t5 t5 xr53 xr54 r53 r54 v35 v45", "2 5 3 6"),
+  )
+  var student = Student.new(lesson)
+  student.session.resize((200, 100))
+  _ = student.play(script)
+  screen = student.press("w")
+  retold = screen.lines().filter_map(row => row.trim_prefix("│ ").cut('.').0.to_int())
+  expect retold.map(step => "{step}").join(" ") == steps
 }
