@@ -1,5 +1,5 @@
 import ./scripts { played }
-import ./student { Student, end, home, left, right }
+import ./student { Student, end, home, left, right, up }
 
 test "each kind of move has its keys" {
   script = "t2 r21 xr25 dr24 c3 v12 u3 r23 v32"
@@ -53,4 +53,22 @@ test "a rewind selects the message that was taken next, and a different move bra
   expect student.press("]").contains("branch 1 of 2 · step 2 of 3")
   expect student.press("{end}[").contains("branch 2 of 2 · step 2 of 2")
   expect student.press("{left}\r").contains("You tried that in branch 1")
+}
+
+// The servers, the messages in flight and the checker's panel. The row above has the selection.
+fn election_on(screen: Str) -> Text { screen.lines()[3..14].join("\n") }
+
+test "after a rewind, the board shows each moment as it first did" {
+  script = "t1 t5 r12 dr13 r13 v21 v31 c3 u3 xr14 r53 r54 v35 v45 t2 h12 c1"
+  var student = Student.new(:forgotten_vote)
+  var shown: List<Text> = [election_on(student.press(""))]
+  for word in script.words() {
+    _ = student.play(word)
+    shown.push(election_on(student.press(up.repeat(30))))
+  }
+
+  for expected in reverse shown {
+    expect election_on(student.press(up.repeat(30))) == expected
+    _ = student.press(left)
+  }
 }

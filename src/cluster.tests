@@ -35,6 +35,10 @@ test "a refusal tells a stale leader of the later term" {
   expect state.server(:s1) == Server { term: 2 }
 }
 
+test "a refusal tells a stale candidate of the later term" {
+  expect played("t1 t2 t2 r12 n21").server(:s1) == Server { term: 2 }
+}
+
 test "dropping and duplicating change only that message" {
   state = played("t1 xr12 dr14")
   expect state.servers == played("t1").servers

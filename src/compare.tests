@@ -57,3 +57,14 @@ test "it says when there's nothing to compare" {
   expect first.press("b").contains("nothing to compare yet")
   expect second.press("b{down}").contains("That's the branch you're on.")
 }
+
+test "any branch can be compared, and each side has its own verdict" {
+  var student = with_two_branches()
+  _ = student.press(home)
+  _ = student.play("c4")
+  screen = student.press("b{down}")
+  expect has_row(screen, ["Branch 3 (yours)", "Branch 2"])
+  expect screen.lines()
+    .any(row => row.cut_text("FAILURE") is (yours, some(_)) and yours.contains("OK:"))
+  expect has_row(screen, ["S3 follower t0, no vote", "≠ S3 follower t1, for S5"])
+}

@@ -136,11 +136,14 @@ test "the panel, the timeline and the trace all mark just the votes that the che
   }
 }
 
-test "a miscount is retold by the steps that it took" {
+test "each fault is retold by the steps that it took, and no others" {
   (lesson, script, steps) = each(
     (Lesson.two_is_enough, "t1 t5 r12 v21 r54 v45", "4 6"),
     (Lesson.echo, "t1 t5 r12 dv21 v21 v21 r54 dv45 v45 v45", "5 6 9 10"),
     (Lesson.late_mail, "t1 r12 r13 t1 v21 v31 t5 t5 xr53 xr54 r53 r54 v35 v45", "2 5 3 6"),
+    (Lesson.forgotten_vote, forgotten_vote, "4 7 8 9"),
+    // S3 votes for the second winner before it votes for the first.
+    (Lesson.generous_voter, "t1 t5 r53 dr13 r13 r12 v21 v31 r54 v35 v45", "3 5"),
   )
   var student = Student.new(lesson)
   student.session.resize((200, 100))
@@ -148,4 +151,36 @@ test "a miscount is retold by the steps that it took" {
   screen = student.press("w")
   retold = screen.lines().filter_map(row => row.trim_prefix("│ ").cut('.').0.to_int())
   expect retold.map(step => "{step}").join(" ") == steps
+}
+
+test "after a rewind, the trace is of that moment and not of the branch's end" {
+  var student = Student.new(:forgotten_vote)
+  _ = student.play(forgotten_vote)
+  screen = student.press("{left}w")
+  expect screen.contains("The checker at step 11")
+    and screen.contains("OK: no term has two winners")
+}
+
+test "a failure names its own term, and flags a vote at either end of the timeline" {
+  var student = Student.new(:two_is_enough)
+  screen = student.play("t1 t5 t1 t5 xr12 xr54 r12 v21 r54 v45")
+  expect screen.contains("FAILURE: two winners of term 2")
+  expect flags_on(screen) == Set.of([(Name.s1, 3), (:s5, 4), (:s2, 7), (:s4, 9)])
+
+  // The timeline has room for 25 steps, so it now starts at step 3.
+  expect student.press("3{"c".repeat(17)}").contains(" S1 !T2")
+}
+
+test "every stale leader is shown" {
+  var student = Student.new()
+  screen = student.play("t1 r12 r13 v21 v31 t2 r23 r24 v32 v42 t3 r34 r35 v43 v53")
+  expect screen.count("stale ★") == 2 and screen.count("leader ★") == 1
+  expect student.press("w")
+    .contains("S1 still leads term 1, S2 still leads term 2, but S3 has won term 3.")
+}
+
+test "a stale leader is still marked once there's a failure" {
+  var student = Student.new(:two_is_enough)
+  screen = student.play("t1 t5 r12 v21 r54 v45 t2 r23 v32")
+  expect screen.contains("FAILURE") and screen.count("stale ★") == 2
 }

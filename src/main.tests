@@ -65,6 +65,13 @@ test "if the save fails, it says so and doesn't quit" {
   expect exit_code_after("\x03") == 130 and Stdout.out.contains("Not saved")
 }
 
+test "after a save has failed, q still asks about the unsaved moves" {
+  run_as_written()
+  Fs.free_bytes = 0
+  Stdin.after(1s, "\rtsq")
+  expect exit_code_after("\x03") == 130 and Stdout.out.contains("aren't saved")
+}
+
 test "a damaged file is reported and left alone" {
   run_as_written()
   Fs.files["stepper.json"] = copy "shopping list".bytes

@@ -1,4 +1,4 @@
-import ./student { Student, down, escape, up }
+import ./student { Student, down, escape, home, up }
 
 test "each lesson is listed, and its whole story fits" {
   lesson = each(Lesson.all)
@@ -17,6 +17,13 @@ test "each lesson keeps its own history and progress" {
   rows = student.press("tl").lines().map(row => "{row}")
   expect rows[3].contains("✓ won") and rows[4].contains("begun") and not rows[5].contains("begun")
   expect student.press("{up}{escape}").contains("step 6 of 6")
+}
+
+test "a lesson is still listed as won after a rewind" {
+  var student = Student.new(:two_is_enough)
+  _ = student.play("t1 t5 r12 v21 r54 v45")
+  expect not student.press(home).contains("✓ Lesson won!")
+  expect student.press("l").count("✓ won") == 1
 }
 
 test "hints come one at a time and whole, and start again in another lesson" {
