@@ -240,6 +240,7 @@ pub fn Verdict.blamed(self) -> List<Ballot> {
       is_explained(found, ballot)
     }
   } by {
+    // The reason is the same for either winner's votes.
     has_fault(found, found.first, found.second, ballot)
     has_fault(found, found.second, found.first, ballot)
   }

@@ -150,7 +150,6 @@ fn Lesson.is_won_by(self, missing: Safeguard?, moves: [Move]) -> Bool {
     invariant not reaches_goal(self, missing, moves[..at])
 
     proof history.start_is_playable(missing, moves, at + 1)
-    proof last_step(self, missing, moves[..at + 1])
     event = history.redo(edit state, move)
     if event.what is :delivered(_, :won) and checker.scare_in(state) is not none { return true }
   }

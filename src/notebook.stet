@@ -90,16 +90,7 @@ fn Notebook.saved_over(self, contents: [u8]?) -> Text {
 fn Notebook.merge(edit self, other: Notebook) {
   claim is_merged(self, old self, other)
 
-  for at, theirs in other.histories {
-    invariant @lesson == old @lesson and @histories.size == other.histories.size
-    invariant every i in 0..at {
-      history.is_merged(@histories[i], (old @histories)[i], other.histories[i])
-    }
-
-    invariant every i in at..other.histories.size { @histories[i] == (old @histories)[i] }
-
-    @histories[at].merge(theirs)
-  }
+  for at, theirs in other.histories { @histories[at].merge(theirs) }
 }
 
 spec fn is_merged(all: Notebook, mine: Notebook, theirs: Notebook) -> Bool {
@@ -148,7 +139,6 @@ fn from_saved(saved: SavedNotebook) -> Notebook {
 
   var notebook = Notebook { ..Notebook.new(), lesson: saved.lesson }, seen = List<Lesson>()
   for at, entry in saved.histories {
-    invariant notebook.lesson == saved.lesson
     invariant seen.size == at and every i in 0..at { seen[i] == saved.histories[i].lesson }
     invariant every done in saved.histories[..at] {
       is_entry_for(done, notebook.histories[Int(done.lesson)])
