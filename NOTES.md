@@ -18,7 +18,8 @@
 - A server asks for votes when it times out. A leader sends heartbeats instead, as it also does when it wins.
 - A crash loses a server's role and its count of votes. Messages to and from it stay in flight, and one can't be delivered to it until it restarts.
 - A leader is stale once anyone has won a later term, even if that winner has crashed.
-- If several terms are broken in one branch, the checker reports the one that broke first. If a winner had too few votes, all of its votes are marked as responsible.
+- If several terms are broken in one branch, the checker reports the one that broke first. A failure outranks a scare, but a stale leader's card still says that it's stale.
+- The votes responsible are both votes of a voter that backed both winners in the term, a vote from another term, and each count of a voter that was counted twice. If a winner had too few votes, all of its votes are, including its own.
 - The first lesson is won by a stale leader, and the others by a failure. A lesson stays won if that happened at any moment of any branch.
 - A move from the past that some branch already has follows that branch, and makes no copy. Branches can't be deleted: to start afresh, name another file.
 - A save has every lesson's branches and the place in each. It also keeps any branches that only the file has, as when two copies of the program share it, and those appear at the next start.

@@ -20,15 +20,36 @@ It needs a terminal of at least 80 by 24. To elect your first leader, press Ente
 | `s` `q` | Save, and quit |
 
 ## What's proved
+The proofs are about the election, the checker, the histories and the contents of a saved file. They stop short of the screen, the keys and the disk.
+
+**The election**
 - With every safeguard on, no sequence of moves gives one term two winners. The only moves that are refused are those on a message that isn't there, those that need a server that's down, and restarting one that's up.
-- In every lesson, each leader has a win on record, and no move erases one. The checker reports a failure exactly when that record has two winners of one term, so a stale leader alone is never a failure.
-- The trace of a failure always finds a fault, and each fault is true of the votes that the two winners counted: one voter backed both, a vote was for another term, a voter was counted twice, or there were too few.
+- Each lesson's history is played without that lesson's safeguard, whether it's new or loaded. A server that lacks a safeguard acts differently in just the situation that the safeguard is for. That the cluster tells its servers which one they lack is only tested.
+
+**The checker, in every lesson**
+- A win is recorded exactly when a server becomes leader, with its term and the votes that it counted, and no move erases one.
+- A failure is reported exactly when two servers have led one term, at any moments up to now, and it's the one that happened first. Short of that, a scare is reported exactly when a server leads a term before one that has been won, and it lists just those servers.
+- The trace of a failure has at least one fault. It has every fault in the two winners' votes, and no other: one voter backed both, a vote was for another term, a voter was counted twice, or there were too few. The votes that it blames are exactly the ones at fault.
+- Each vote in a trace was really given to that winner, and counted, at the steps that it names.
+- A lesson counts as won exactly if its goal was met at some moment of some branch.
+
+**Histories**
+- Every branch has only moves that are allowed, so replaying one can't panic. A saved history is accepted exactly if its moves are allowed and its place exists.
 - After any moves, going back to an earlier moment gives exactly the servers, messages and record of wins that it had.
-- A move changes no branch, except to add to the one whose end you're at. Merging two histories, as a save does, keeps every branch of both.
+- No operation on a history shortens, alters or renumbers a branch. A move adds only to the branch whose end you're at, or starts a new one, and leaves the other lessons alone. If it adds anything, it's marked as unsaved.
+
+**Saving**
+- The text that a save makes for a new file reads back as exactly your work. For a file that exists, it reads back with every branch of both and no others, and with your lesson and your place in each. A branch may be longer, if the file had more of it.
+- No text is made to replace a file that wouldn't load, and nothing but a save writes a file. Reading that file and putting the text on the disk are only tested.
+
+The proofs rely on Stet's compiler and on its library's claims, such as those for JSON. Apart from replaying, they're about calls that return, and don't rule out a panic. None rules out running out of memory.
 
 ## What's only tested
-- That the servers follow Raft's election rules, that each lesson removes the safeguard that it names, and that its last hint wins it.
-- That a stale leader is shown as a scare, and that the steps in a trace are the ones where those votes were cast.
-- The screens and keys, including the comparison of branches.
-- Saving and loading, including damaged files, two saves at once and a power cut. Every move in a file is checked when it's loaded.
+- That the servers follow Raft's election rules, that each lesson's words describe the safeguard that it removes, and that its last hint wins it.
+- The screens and keys: that the panel, the timeline and the trace mark the votes that the checker blames, that stale leaders are shown, that a rewind shows the earlier moment, that branches are compared rightly, and that `q` asks about unsaved moves. Colours and dimming aren't checked at all.
+- Files on the disk, including damaged ones, several saves at once and a power cut.
 - Speed, on a branch of 10,000 steps among 300 others, and with 40,000 messages in flight.
+
+## What's checked as it runs
+- Every move in a file is played again when the file is loaded, and before it's replaced.
+- A jump to a branch and step checks that they exist, and the screens' indexes have guards.
