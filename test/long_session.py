@@ -20,9 +20,11 @@ election = (
 longest = election * 800
 branches = [longest] + [longest[:step] + [{"crash": "s5"}] for step in range(10, 3000, 10)]
 flood = [{"time_out": "s2"}] * 10_000  # As if t had been held down.
+cleared = flood + [{"drop": 0}] * 20_000  # And then x.
 histories = [
     {"lesson": "warm_up", "branch": 0, "step": len(longest), "branches": branches},
     {"lesson": "generous_voter", "branch": 0, "step": len(flood), "branches": [flood]},
+    {"lesson": "two_is_enough", "branch": 0, "step": len(cleared), "branches": [cleared]},
 ]
 with open("stepper.json", "w") as file:
     json.dump({"lesson": "warm_up", "histories": histories}, file)
@@ -40,7 +42,9 @@ def press(keys, expected):
     while expected.encode() not in output:
         assert select.select([keyboard], [], [], 30)[0], f"{keys!r} didn't show {expected!r}"
         output += os.read(keyboard, 65536)
-    print(f"{keys!r}: {time.monotonic() - start:.3f} s")
+    seconds = time.monotonic() - start
+    print(f"{keys!r}: {seconds:.3f} s")
+    return seconds
 
 
 try:
@@ -53,6 +57,8 @@ try:
     press("\x1b[B", "say yes to anyone")
     press("\r", "In flight: 40000")
     press("x", "In flight: 39999")
+    press("l\x1b[B\r", "In flight: 20000")
+    assert press("x", "In flight: 19999") < 1
     press("s", "Saved")
     press("q", "\x1b[?1049l")
     assert program.wait(30) == 0
