@@ -48,7 +48,7 @@ The proofs rely on Stet's compiler and on its library's claims, such as those fo
 - That the servers follow Raft's election rules, that each lesson's words describe the safeguard that it removes, and that its last hint wins it.
 - The screens and keys: that the panel, the timeline and the trace mark the votes that the checker blames, that stale leaders are shown, that a rewind shows the earlier moment, that branches are compared rightly, and that `q` asks about unsaved moves. Colours and dimming aren't checked at all.
 - Files on the disk, including damaged ones, several saves at once and a power cut.
-- Speed, on a branch of 10,000 steps among 300 others, and with 40,000 messages in flight.
+- Speed, on a branch of 10,000 steps among 300 shorter ones, and with 40,000 messages in flight, of which thousands are taken from either end of the list.
 
 ## What's checked as it runs
 - Every move in a file is played again when the file is loaded, and before it's replaced.

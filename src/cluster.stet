@@ -37,7 +37,8 @@ pub type Cluster {
   pub readonly missing: Safeguard?,
   pub readonly step: Int = 0,  // How many moves have been made.
   pub readonly servers: [Server; 5],
-  pub readonly in_flight: List<Message> = [],
+  // Every key replays the moves, so taking a message mustn't shift all of those behind it.
+  pub readonly in_flight: Deque<Message> = Deque(),
   // Every win so far, in order. This is the checker's record, so no crash erases it.
   pub readonly wins: List<Win> = [],
   // Every vote that was ever given, for the proof. A ProofOnly field would cost a Cluster its `==`.
@@ -62,7 +63,7 @@ pub type Cluster {
   claim @step >= 0 and every message in @in_flight { message.term <= @step }
 
   // This is why the first claim stays true.
-  claim if @missing is none { is_sound(@servers, @in_flight, @wins, @cast) }
+  claim if @missing is none { is_sound(@servers, @in_flight.items(), @wins, @cast) }
 
 pub spec fn has_won(wins: [Win], name: Name, term: Int) -> Bool {
   any win in wins { win.winner == name and win.term == term }
@@ -205,7 +206,7 @@ fn Cluster.time_out(edit self, name: Name) -> Reaction {
   }
 
   if reaction.broadcast is some(kind) {
-    @in_flight.append(to_others(kind, name, sender.term, @step))
+    send_to_others(edit @in_flight, kind, name, sender.term, @step)
   }
 
   reaction
@@ -225,9 +226,9 @@ fn Cluster.deliver(edit self, at: Size) -> Reaction {
     @wins.push(Win { winner: name, term, step: @step, ballots: receiver.tally })
   }
 
-  if reaction.broadcast is some(kind) { @in_flight.append(to_others(kind, name, term, @step)) }
+  if reaction.broadcast is some(kind) { send_to_others(edit @in_flight, kind, name, term, @step) }
   if reaction.reply is some(kind) {
-    @in_flight.push(Message { kind, from: name, to: message.from, term, sent_at: @step })
+    @in_flight.push_back(Message { kind, from: name, to: message.from, term, sent_at: @step })
   }
 
   proof if @missing is none { majorities_overlap(@wins, @cast) }
@@ -238,4 +239,10 @@ fn to_others(kind: Kind, from: Name, term: Int, step: Int) -> List<Message> {
   claim every message in result { message.kind == kind and message.term == term }
 
   Name.all.filter(to => to != from).map(to => Message { kind, from, to, term, sent_at: step })
+}
+
+fn send_to_others(edit in_flight: Deque<Message>, kind: Kind, from: Name, term: Int, step: Int) {
+  claim in_flight.items() == (old in_flight).items() + to_others(kind, from, term, step)
+
+  for message in to_others(kind, from, term, step) { in_flight.push_back(message) }
 }

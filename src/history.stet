@@ -26,6 +26,11 @@ pub spec fn outcome(missing: Safeguard?, moves: [Move]) -> Cluster? {
   (try outcome(missing, moves[..moves.size - 1])).after(last)
 }
 
+// A proof can't swap one Deque for another that's only `==` to it.
+pub spec fn is_outcome(state: Cluster, missing: Safeguard?, moves: [Move]) -> Bool {
+  outcome(missing, moves) is some(reached) and identical(reached, state)
+}
+
 pub spec fn is_playable(missing: Safeguard?, moves: [Move]) -> Bool {
   outcome(missing, moves) is not none
 }
@@ -83,7 +88,7 @@ fn can_play(missing: Safeguard?, moves: [Move]) -> Bool {
 
   var state = Cluster.new(missing)
   for at, move in moves {
-    invariant outcome(missing, moves[..at]) == state
+    invariant is_outcome(state, missing, moves[..at])
 
     proof if is_playable(missing, moves) { start_is_playable(missing, moves, at + 1) }
     _ = state.apply(move) catch _ { return false }
@@ -103,7 +108,7 @@ pub fn History.past(self) -> [Move] {
 }
 
 pub fn History.now(self) -> Cluster {
-  claim outcome(@missing, @past()) == result
+  claim is_outcome(result, @missing, @past())
 
   replay(@missing, @past()).state
 }
@@ -112,12 +117,12 @@ pub fn replay(missing: Safeguard?, moves: [Move]) -> Replay {
   proved require is_playable(missing, moves)
 
   claim never panics
-  claim outcome(missing, moves) == result.state and result.events.size == moves.size
+  claim is_outcome(result.state, missing, moves) and result.events.size == moves.size
   claim cluster.are_votes_real(result.state, result.events)
 
   var state = Cluster.new(missing), events = List<Event>()
   for at, move in moves {
-    invariant outcome(missing, moves[..at]) == state and events.size == at and state.step == at
+    invariant is_outcome(state, missing, moves[..at]) and events.size == at and state.step == at
     invariant cluster.are_votes_real(state, events)
 
     proof start_is_playable(missing, moves, at + 1)
@@ -129,9 +134,10 @@ pub fn replay(missing: Safeguard?, moves: [Move]) -> Replay {
 
 // Makes the next move of a branch that's being replayed.
 pub fn redo(edit state: Cluster, move: Move) -> Event {
-  proved require cluster.is_allowed(state, move)
+  proved require cluster.is_allowed(state, move) and state.step < Int.max_value()
 
-  claim (old state).after(move) == state
+  claim never panics
+  claim (old state).after(move) is some(next) and identical(next, state)
 
   state.apply(move) catch _ { panic("a history only records moves that are allowed") }
 }

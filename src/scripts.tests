@@ -31,7 +31,8 @@ fn find_message(state: Cluster, word: Str) -> Size {
 
   from = name_of(word[1])
   to = name_of(word[2])
-  found = state.in_flight.find_where(it => it.kind == kind and it.from == from and it.to == to)
+  found = state.in_flight.into_list()
+    .find_where(it => it.kind == kind and it.from == from and it.to == to)
   found else panic("{word} isn't in flight")
 }
 
