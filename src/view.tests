@@ -1,7 +1,10 @@
 import random
+import system { FakeDisk }
 import ./cluster { Move }
 import ./lessons { Lesson }
 import ./student { Student, down, end, escape, home, left, right, up }
+
+with Fs, Disk, FileInfo, FileControl = FakeDisk.new()
 
 test "help fits on the screen, and closes by Esc or its own key" {
   var student = Student.new()
@@ -101,4 +104,12 @@ test "the question before quitting takes every key" {
   expect student.press("tq").contains("aren't saved")
   _ = student.press("tq\rxl{left}{home}")
   expect student.press(escape).contains("step 1 of 1") and not student.session.has_quit()
+}
+
+test "a save that fails says so in a terminal that's too small" {
+  var student = Student.new()
+  _ = student.press("t")
+  student.session.resize((70, 20))
+  Fs.free_bytes = 0
+  expect student.press("qs").contains("Not saved") and not student.session.has_quit()
 }
