@@ -113,3 +113,16 @@ test "a save that fails says so in a terminal that's too small" {
   Fs.free_bytes = 0
   expect student.press("qs").contains("Not saved") and not student.session.has_quit()
 }
+
+test "on any page and at any size, a save either happens or says why it didn't" {
+  var student = Student.new()
+  _ = student.press("t{each("", "b", "w", "l", "?")}")
+  student.session.resize(each((80, 24), (200, 60), (79, 24), (80, 23), (40, 3)))
+  is_full = each(true, false)
+  if is_full { Fs.free_bytes = 0 }
+
+  screen = student.press(each("s", "qs"))
+  expect Fs.files.has("unused.json") == not is_full
+  expect screen.contains("Not saved") == is_full
+  expect student.session.has_quit() or screen.contains("Saved every") == not is_full
+}
