@@ -1,6 +1,5 @@
 // The main screen, where the election is played.
 import extra/term_ui as ui
-import extra/tui { Style }
 import ./app { App }
 import ./checker
 import ./cluster { Cluster, Event }
@@ -155,7 +154,7 @@ fn message_row(state: Cluster, message: Message) {
 }
 
 fn narration(app: App, events: [Event]) {
-  if not app.notice.is_empty() { return ui.text(app.notice, style: Style { color: :yellow }) }
+  if not app.notice.is_empty() { return ui.text(app.notice, style: styles.notice) }
 
   step = app.history().step
   if step == 0 {

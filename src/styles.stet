@@ -7,6 +7,7 @@ pub const plain = Style {}
 pub const strong = Style { bold: true }
 pub const muted = Style { dim: true }
 pub const accent = Style { color: :cyan, bold: true }
+pub const notice = Style { color: :yellow }
 pub const good = Style { color: :green, bold: true }
 pub const stale = Style { color: :magenta, bold: true }
 pub const bad = Style { color: :red, bold: true }

@@ -20,6 +20,8 @@ pub fn show(edit app: App, file: Path) {
 
   ui.with_size((columns, rows) => {
     if columns < min_columns or rows < min_rows {
+      // Saving works at any size, so its outcome has to be shown here too.
+      if not app.notice.is_empty() { ui.text(app.notice, style: styles.notice) }
       ui.text("Make the terminal at least {min_columns} by {min_rows}, or press q to quit.")
     } else {
       page(edit app)
@@ -34,7 +36,7 @@ pub fn show(edit app: App, file: Path) {
   if app.is_confirming_quit { quit_dialog(edit app, file) }
 }
 
-// The board is where a notice is shown.
+// The board is the only page that shows a notice.
 fn save(edit app: App, file: Path) -> Bool {
   app.page = :board
   app.notebook.save(file) catch e {
