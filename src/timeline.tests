@@ -1,4 +1,4 @@
-import ./student { Student, home, left }
+import ./student { Student, end, home, left }
 
 test "each lane shows its server's role and what it did" {
   var student = Student.new()
@@ -26,4 +26,11 @@ test "a long branch scrolls" {
   var student = Student.new()
   expect student.press("c".repeat(123)).contains("115            120      123")
   expect student.press(home).contains("step 0  1  2")
+}
+
+test "a fork is still marked once the steps have three digits" {
+  var student = Student.new()
+  _ = student.press("{"c".repeat(112)}{left.repeat(7)}2t[")
+  expect student.press("").contains("105◆")
+  expect student.press(end).contains("105◆")
 }
