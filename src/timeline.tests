@@ -1,3 +1,5 @@
+import random
+import ./cluster { Move }
 import ./student { Student, end, home, left }
 
 test "each lane shows its server's role and what it did" {
@@ -33,4 +35,41 @@ test "a fork is still marked once the steps have three digits" {
   _ = student.press("{"c".repeat(112)}{left.repeat(7)}2t[")
   expect student.press("").contains("105◆")
   expect student.press(end).contains("105◆")
+}
+
+// The original branch has `total` steps, and another leaves it after each of `forks`.
+fn forked_at(forks: [Size], now: Size, total: Size) -> History {
+  moves = List.filled_by(total, at => if at % 2 == 0 { Move.crash(:s1) } else { :restart(:s1) })
+  others = forks.map(fork => moves[..fork] + [Move.time_out(:s2)])
+  History.restore(none, [moves] + others, 0, now) else panic("its moves are allowed")
+}
+
+test "the ruler marks every fork and no other step, and each number is over its own step" {
+  total: Size = each(24, 110, 1010, 10_010)
+  columns: Size = each(80, 81, 82)
+  var rng = random.new(total + columns)
+  for back in 0..=16 {
+    now: Size = total - back
+    forks = List.filled_by(rng.below(6), _ => Size(total - 1 - rng.below(24)))
+    (first, last) = visible_steps(now, total, (columns - margin) / step_width)
+    var frame = Frame.new((columns, 1))
+    draw_ruler(edit frame, forked_at(forks, now, total), first, last)
+    ruler = frame.text().trim_end().pad_end(columns).char_list()
+
+    for step in first..=last {
+      expect (ruler[column_of(step, first) + 2] == '◆') == forks.any(fork => fork == step)
+    }
+
+    // With each ◆ as a space, a column is a byte.
+    row = frame.text().replace("◆", " ")
+    numbers = row.trim_prefix("step").words().map(word => word.to_int() else panic("{word}"))
+    for number in numbers {
+      start = (row + " ").replace("\n", " ").find_bytes(" {number} ") else panic("it's in the row")
+      expect first <= number <= last
+      expect start < column_of(number, first) <= start + "{number}".size
+    }
+
+    // A long number can move left, unless there's a fork just before it.
+    expect numbers.has(now) or (now >= 100 and forks.any(fork => fork == now - 1))
+  }
 }
