@@ -43,22 +43,38 @@ fn column_of(step: Int, first: Int) -> Int { margin + (step - first) * step_widt
 
 fn lane_of(name: Name) -> Int { Int(name) + 1 }
 
+// A fork always gets its mark. Then the numbers take what room is left, starting with the present.
 fn draw_ruler(edit frame: Frame, tried: History, first: Int, last: Int) {
+  var taken = Set<Int>()
   frame.put(0, 0, "step", styles.muted)
+  for column in 0..margin { taken.add(column) }
   for fork in tried.forks() {
-    if first <= fork <= last { frame.put(column_of(fork, first) + 2, 0, "◆", styles.accent) }
+    if first <= fork <= last {
+      column = column_of(fork, first) + 2
+      frame.put(column, 0, "◆", styles.accent)
+      taken.add(column)
+    }
   }
 
+  draw_number(edit frame, edit taken, tried.step, first, Style { reverse: true })
   for step in first..=last {
-    // Longer numbers would run into each other.
-    has_room = last < 100 or (step % 5 == 0 and (step - tried.step).abs() > 1)
-    if step == tried.step {
-      label = "{step}"
-      frame.put(min(column_of(step, first), frame.columns - label.size), 0, label, Style {
-        reverse: true,
-      })
-    } else if has_room and column_of(step, first) + "{step}".size <= frame.columns {
-      frame.put(column_of(step, first), 0, "{step}", styles.muted)
+    // There's no room for every number once they have three digits.
+    if step != tried.step and (last < 100 or step % 5 == 0) {
+      draw_number(edit frame, edit taken, step, first, styles.muted)
+    }
+  }
+}
+
+// A number starts where its step's mark does, or else ends where that ends, or else is left out.
+fn draw_number(edit frame: Frame, edit taken: Set<Int>, step: Int, first: Int, style: Style) {
+  label = "{step}"
+  column = column_of(step, first)
+  for start in [column, column + 2 - label.size] {
+    end = start + label.size
+    if end <= frame.columns and not taken.any(used => start <= used < end) {
+      frame.put(start, 0, label, style)
+      for used in start - 1..=end { taken.add(used) }
+      return
     }
   }
 }
