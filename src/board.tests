@@ -1,5 +1,5 @@
 import ./scripts { played }
-import ./student { Student, end, home, left, right, up }
+import ./student { Student, down, end, home, left, right, up }
 
 test "each kind of move has its keys" {
   script = "t2 r21 xr25 dr24 c3 v12 u3 r23 v32"
@@ -71,4 +71,9 @@ test "after a rewind, the board shows each moment as it first did" {
     expect election_on(student.press(up.repeat(30))) == expected
     _ = student.press(left)
   }
+}
+
+test "a message's term stays apart from what follows it" {
+  var student = Student.new()
+  expect student.press("{"t".repeat(100)}{down.repeat(399)}").contains("t100 sent at 100")
 }

@@ -184,3 +184,9 @@ test "a stale leader is still marked once there's a failure" {
   screen = student.play("t1 t5 r12 v21 r54 v45 t2 r23 v32")
   expect screen.contains("FAILURE") and screen.count("stale ★") == 2
 }
+
+test "the panel says that a scare is allowed, however many leaders are stale" {
+  var student = Student.new(:two_is_enough)
+  screen = student.play("t1 r12 v21 t2 r23 v32 t3 r34 v43 t4 r45 v54")
+  expect screen.count("stale ★") == 3 and screen.contains("allowed.")
+}
