@@ -1,6 +1,9 @@
+import json
 import random
 import system { FakeDisk }
-import ./cluster { Move }
+import ./cluster { Cluster, Move }
+import ./notebook
+import ./scripts { parse_move }
 import ./lessons { Lesson }
 import ./student { Student, down, end, escape, home, left, right, up }
 
@@ -125,4 +128,60 @@ test "on any page and at any size, a save either happens or says why it didn't" 
   expect Fs.files.has("unused.json") == not is_full
   expect screen.contains("Not saved") == is_full
   expect student.session.has_quit() or screen.contains("Saved every") == not is_full
+}
+
+// Opens a file in which the script is played once every server is in `term`. It's the last of 302
+// branches, and the one before it differs by its last move.
+fn late_in_a_session(lesson: Lesson, term: Size, script: Str) -> Student {
+  opening = "t1 xr12 xr13 xr14 xr15 ".repeat(term - 1) + "t1 r12 r13 r14 r15 xv21 xv31 xv41 xv51"
+  var state = Cluster.new(lesson.missing), moves = List<Move>()
+  for word in "{opening} {script}".words() {
+    move = parse_move(state, word)
+    _ = state.apply(move)
+    moves.push(move)
+  }
+
+  others = List.filled(300, List.filled(1, Move.crash(:s5)))
+  branches = others + [moves[..moves.size - 1] + [Move.crash(:s5)], moves]
+  Fs.files["late.json"] = concat([
+    "\{\"lesson\":\"{lesson.name}\",\"histories\":[\{\"lesson\":\"{lesson.name}\",",
+    "\"branch\":301,\"step\":{moves.size},\"branches\":{json.encode(branches)}}]}",
+  ])
+  Student { app: App.new(notebook.load("late.json")), session: ui.Session.new((80, 24)) }
+}
+
+// A word, a number that's no larger than `limit`, or one letter and such a number, as in "t12".
+fn is_one_word(word: Str, limit: Int) -> Bool {
+  if word.bytes.all(byte => byte.is_letter()) {
+    return word[1..] == word[1..].lower_ascii() or word == word.upper_ascii()
+  }
+
+  digits = if word[0].is_letter() { word[1..] } else { word }
+  digits.to_int() is some(number) and number <= limit
+}
+
+const separators = ascii_set_where(byte => not byte.is_letter() and not byte.is_digit())
+
+test "however long the numbers are, nothing on a page is cut short or runs together" {
+  set_time_limit(120s)
+  (lesson, script) = each(
+    (Lesson.warm_up, "t1 r12 r13 v21 v31 t2 r23 r24 v32 v42"),
+    (Lesson.warm_up, "t1 xr14 xr15 r12 r13 v21 v31 c2 dh13"),
+    (Lesson.two_is_enough, "t1 r12 v21 t2 r23 v32 t3 r34 v43 t4 r45 v54 t5 r51 v15"),
+    (Lesson.generous_voter, "t1 t5 r12 r13 v21 v31 r52 r53 v25 v35"),
+    (Lesson.own_vote, "t1 t5 r12 r13 v21 v31 r54 v45"),
+    (Lesson.late_mail, "t1 r12 r13 t1 v21 v31 t5 t5 xr53 xr54 r53 r54 v35 v45"),
+  )
+  var student = late_in_a_session(lesson, each(1, 99, 999, 9999), script)
+  limit = max(student.app.history().step, 302)
+  for keys in ["", "w", "b", down] {
+    screen = student.press(keys)
+    expect not screen.contains("…")
+    for word in screen.char_list()
+        .map(char => if Int(char) < 128 { "{char}" } else { " " })
+        .join("")
+        .split_in(separators) {
+      expect word.is_empty() or is_one_word(word, limit)
+    }
+  }
 }
