@@ -97,7 +97,12 @@ fn server_card(state: Cluster, name: Name, is_selected: Bool) {
   one = state.server(name)
   is_stale = checker.scare_in(state) is some(scare) and scare.stale.has(name)
   style = if is_stale { styles.stale } else { styles.of_role(one.role) }
-  title = "{if is_selected { "▶ " } else { "" }}{name.label}"
+
+  // A longer term has no room beside the role, so it goes in the title.
+  is_term_long = one.term >= 1000
+  var title = "{if is_selected { "▶ " } else { "" }}{name.label}"
+  if is_term_long { title.add(" t{one.term}") }
+
   border = if is_selected { styles.accent } else { style }
   ui.panel(title, width: :fill, height: :fixed(5), border_style: border, () => {
     role = if is_stale {
@@ -110,7 +115,7 @@ fn server_card(state: Cluster, name: Name, is_selected: Bool) {
 
     ui.row(() => {
       ui.label(role, style: style, width: :fill)
-      ui.label("t{one.term}", style: styles.strong)
+      if not is_term_long { ui.label("t{one.term}", style: styles.strong) }
     })
 
     match one.voted_for {
@@ -138,19 +143,16 @@ fn messages(edit app: App, state: Cluster) {
 
 fn message_row(state: Cluster, message: Message) {
   is_blocked = state.server(message.to).role is :down
-  ui.styled_text(
-    [
-      run(" {message.from.label} → {message.to.label}  "),
-      run(message.kind.name.pad_end(10), styles.of_kind(message.kind)),
-      run("t{message.term}".pad_end(4)),
-      if is_blocked {
-        run("{message.to.label} is down", styles.of_role(:down))
-      } else {
-        run("sent at {message.sent_at}", styles.muted)
-      },
-    ],
-    wraps: false,
-  )
+  ui.styled_text([
+    run(" {message.from.label} → {message.to.label}  "),
+    run(message.kind.name.pad_end(10), styles.of_kind(message.kind)),
+    run("t{message.term} ".pad_end(4)),
+    if is_blocked {
+      run("{message.to.label} is down", styles.of_role(:down))
+    } else {
+      run("sent at {message.sent_at}", styles.muted)
+    },
+  ])
 }
 
 fn narration(app: App, events: [Event]) {

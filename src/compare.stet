@@ -3,7 +3,7 @@
 import extra/term_ui as ui
 import extra/tui { Run, Style }
 import ./app { App }
-import ./checker
+import ./checker { Verdict }
 import ./cluster { Cluster }
 import ./findings
 import ./history { History, Replay }
@@ -54,12 +54,22 @@ fn branch_row(tried: History, branch: Size) {
   ui.styled_text(
     [
       run(if branch == tried.branch { "▶ " } else { "  " }, styles.accent),
-      run("{branch + 1}  {origin}".pad_end(30)),
-      run(moves.size.with_noun("step", "steps").pad_end(12)),
-      findings.headline(checker.verdict(history.replay(tried.missing, moves).state)),
+      run("{branch + 1}  {origin} ".pad_end(35)),
+      run("{moves.size.with_noun("step", "steps")} ".pad_end(14)),
+      brief_headline(checker.verdict(history.replay(tried.missing, moves).state)),
     ],
     wraps: false,
   )
+}
+
+fn brief_headline(verdict: Verdict) -> Run {
+  text = match verdict {
+    :calm => "OK"
+    :scare(_) => "Harmless scare"
+    :failure(found) => "FAILURE in term {found.first.term}"
+  }
+
+  run(text, findings.headline(verdict).style)
 }
 
 fn side_by_side(tried: History, other: Size) {
@@ -112,9 +122,9 @@ fn side_by_side(tried: History, other: Size) {
 
 fn pair(left: Run, right: Run, between: Str = " ") {
   ui.row(gap: 1, () => {
-    ui.label(left.text, style: left.style, width: :fill)
+    ui.text(left.text, style: left.style, width: :fill)
     ui.label(between, style: left.style)
-    ui.label(right.text, style: right.style, width: :fill)
+    ui.text(right.text, style: right.style, width: :fill)
   })
 }
 

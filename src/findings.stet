@@ -27,7 +27,7 @@ pub fn panel(state: Cluster, verdict: Verdict) {
         for win in state.wins.last_items(4) { win_row(win, []) }
       }
       :scare(found) => {
-        ui.text("{scare_summary(state, found)} Different terms are allowed.")
+        ui.text("{brief_scare_summary(state, found)} Different terms are allowed.")
         styles.key_row([("w", "says why")])
       }
       :failure(found) => {
@@ -49,15 +49,20 @@ fn win_row(win: Win, blamed: [Ballot]) {
     }
   })
 
-  ui.styled_text(
-    [run("{win.winner.label} won t{win.term} at step {win.step}:")] + voters,
-    wraps: false,
-  )
+  ui.styled_text([run("{win.winner.label} won t{win.term} at {win.step}:")] + voters, wraps: false)
 }
 
 fn scare_summary(state: Cluster, found: Scare) -> Text {
   leaders = found.stale.map(name => "{name.label} still leads term {state.server(name).term}")
   "{leaders.join(", ")}, but {found.latest.winner.label} has won term {found.latest.term}."
+}
+
+// The panel has no room for several leaders' terms.
+fn brief_scare_summary(state: Cluster, found: Scare) -> Text {
+  if found.stale.size == 1 { return scare_summary(state, found) }
+
+  leaders = found.stale.map(name => name.label).join(", ")
+  "{leaders} still lead earlier terms, but {found.latest.winner.label} has won term {found.latest.term}."
 }
 
 fn fault_summary(fault: Fault) -> Text {

@@ -9,7 +9,7 @@ const forgotten_vote = "t1 t5 r12 r13 v21 v31 c3 u3 r53 r54 v35 v45"
 test "the panel follows the election from calm to a scare, which isn't called a failure" {
   var student = Student.new()
   expect student.press("").contains("Nobody has won yet.")
-  expect student.play("t1 r12 r13 v21 v31").contains("S1 won t1 at step 5: S1 S2 S3")
+  expect student.play("t1 r12 r13 v21 v31").contains("S1 won t1 at 5: S1 S2 S3")
   for screen in [student.play("t2 r23 r24 v32 v42"), student.press("w")] {
     expect screen.contains("Harmless: a stale leader") and not screen.contains("FAILURE")
     expect screen.contains("S1 still leads term 1, but S2")
@@ -23,8 +23,8 @@ test "a failure names the voter, and a rewind undoes it" {
   var student = Student.new(:forgotten_vote)
   screen = student.play(forgotten_vote)
   expect screen.contains("FAILURE: two winners of term 1") and screen.contains("S3 voted for both.")
-  expect screen.contains("S1 won t1 at step 6: S1 S2 S3!")
-  expect screen.contains("S5 won t1 at step 12: S5 S3! S4")
+  expect screen.contains("S1 won t1 at 6: S1 S2 S3!")
+  expect screen.contains("S5 won t1 at 12: S5 S3! S4")
   expect screen.contains("!v1") and screen.contains("!v5") and screen.count("!v") == 2
   expect student.press(left).contains("OK: no term has two winners")
 }
@@ -120,7 +120,7 @@ test "the panel, the timeline and the trace all mark just the votes that the che
     for win in [found.first, found.second] {
       voters = win.ballots.map(it => "{it.voter.label}{if blamed.has(it) { "!" } else { "" }}")
       expect board.contains(
-        "{win.winner.label} won t{win.term} at step {win.step}: {voters.join(" ")}  "
+        "{win.winner.label} won t{win.term} at {win.step}: {voters.join(" ")}  "
       )
       for it in win.ballots {
         mark = if blamed.has(it) { "← responsible" } else { "  " }
