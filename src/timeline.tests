@@ -73,3 +73,8 @@ test "the ruler marks every fork and no other step, and each number is over its 
     expect numbers.has(now) or (now >= 100 and forks.any(fork => fork == now - 1))
   }
 }
+
+test "a refusal that deposes a leader isn't marked as if it had done nothing" {
+  var student = Student.new()
+  expect student.play("t1 r12 r13 v21 v31 t2 h12 n21").contains("★1━━━━━━━t2│")
+}
