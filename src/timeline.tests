@@ -1,5 +1,7 @@
 import random
-import ./cluster { Move }
+import ./cluster { Cluster, Move }
+import ./lessons { Lesson }
+import ./scripts { chosen_move }
 import ./student { Student, end, home, left }
 
 test "each lane shows its server's role and what it did" {
@@ -77,4 +79,16 @@ test "the ruler marks every fork and no other step, and each number is over its 
 test "a refusal that deposes a leader isn't marked as if it had done nothing" {
   var student = Student.new()
   expect student.play("t1 r12 r13 v21 v31 t2 h12 n21").contains("★1━━━━━━━t2│")
+}
+
+test "in every lesson, a mark that means no change is only for a server that didn't change" {
+  lesson = each(Lesson.all)
+  var rng = random.new(1)
+  for _ in 0..100 {
+    var state = Cluster.new(lesson.missing)
+    for _ in 0..60 {
+      event = state.apply(chosen_move(state, rng.below(10_000)))
+      if mark(event) is "o" | "no" | "x" | "d" | "♥" { expect event.after == event.before }
+    }
+  }
 }
