@@ -31,6 +31,7 @@ const marks: List<(Text, Text)> = [
   ("★2", "won term 2"),
   ("♥", "sent heartbeats"),
   ("f1", "followed S1"),
+  ("t2", "only moved up to term 2"),
   ("o", "got a message, and didn't act"),
   ("x d", "its message: dropped, duplicated"),
   ("▼ ▲", "crashed, restarted"),

@@ -111,6 +111,7 @@ fn mark(event: Event) -> Text {
     :delivered(message, :counted) => "+{Int(message.from) + 1}"
     :delivered(message, :followed) => "f{Int(message.from) + 1}"
     :delivered(_, :already_voted | :refused_old_term) => "no"
+    :delivered(_, _) if event.after.term != event.before.term => "t{term}"
     :delivered(_, _) => "o"
     :dropped(_) => "x"
     :duplicated(_) => "d"
