@@ -190,3 +190,12 @@ test "the panel says that a scare is allowed, however many leaders are stale" {
   screen = student.play("t1 r12 v21 t2 r23 v32 t3 r34 v43 t4 r45 v54")
   expect screen.count("stale ★") == 3 and screen.contains("allowed.")
 }
+
+// The page's sentences, without its border or the breaks between its rows.
+fn prose_of(screen: Str) -> Text { screen.replace("│", " ").words().list().join(" ") }
+
+test "a scare isn't explained by a safeguard that has just failed" {
+  var student = Student.new(:forgotten_term)
+  expect student.play("t1 r12 r13 v21 v31 t2 r23 r24 v32 v42 c3 u3 h13").contains("It follows S1.")
+  expect not prose_of(student.press("w")).contains("refuse anything from an earlier term")
+}
