@@ -1,7 +1,7 @@
 import random
 import ./lessons { Lesson }
-import ./scripts { chosen_move }
-import ./server { Name }
+import ./scripts { chosen_move, parse_move }
+import ./server { Message, Name }
 import ./student { Student, escape, left }
 
 const forgotten_vote = "t1 t5 r12 r13 v21 v31 c3 u3 r53 r54 v35 v45"
@@ -198,4 +198,36 @@ test "a scare isn't explained by a safeguard that has just failed" {
   var student = Student.new(:forgotten_term)
   expect student.play("t1 r12 r13 v21 v31 t2 r23 r24 v32 v42 c3 u3 h13").contains("It follows S1.")
   expect not prose_of(student.press("w")).contains("refuse anything from an earlier term")
+}
+
+test "in every lesson, a scare's page says that the voters refuse old terms just when they do" {
+  lesson = each(Lesson.all)
+  var rng = random.new(1), scares = 0
+  for _ in 0..30 {
+    // S1 leads term 1. S2 has its votes for term 2 in flight, and may run again before they come.
+    var student = Student.new(lesson)
+    for word in "t1 r12 r13 v21 v31 t2 r23 r24 {["", "t2"][rng.below(2)]} v32 v42".words() {
+      student.app.play(parse_move(student.app.history().now(), word))
+    }
+
+    for _ in 0..rng.below(12) {
+      student.app.play(chosen_move(student.app.history().now(), rng.below(10_000)))
+    }
+
+    state = student.app.history().now()
+    :scare(found) = checker.verdict(state) else continue
+    do_all_refuse = found.latest.ballots.all(ballot => {
+      term = found.latest.term - 1
+      heartbeat = Message { kind: :heartbeat, from: :s1, to: ballot.voter, term, sent_at: 0 }
+      var voter = copy state.server(ballot.voter)
+      voter.receive(heartbeat, 0, lesson.missing) is :refused_old_term
+    })
+
+    page = prose_of(student.press("w"))
+    expect page.contains("refuse anything from an earlier term") == do_all_refuse
+    expect page.contains("a missing safeguard has left") == not do_all_refuse
+    scares += 1
+  }
+
+  expect scares > 0
 }
