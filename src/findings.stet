@@ -5,7 +5,7 @@ import ./app { App }
 import ./checker { Failure, Fault, Scare, Verdict }
 import ./cluster { Cluster, Event, Win }
 import ./history
-import ./server { Ballot }
+import ./server { Ballot, Name }
 import ./styles { run }
 import ./wording
 
@@ -107,8 +107,19 @@ pub fn page(edit app: App) {
 
 fn explain_scare(state: Cluster, found: Scare) {
   ui.text(scare_summary(state, found))
+  behind = Name.all.filter(name => {
+    state.server(name).term < found.latest.term
+      and found.latest.ballots.any(ballot => ballot.voter == name)
+  })
+
+  harm = if behind.is_empty() {
+    "It does no harm, because the servers that elected its successor refuse anything from an earlier term."
+  } else {
+    "The servers that elected its successor should all refuse it, but a missing safeguard has left {wording.names(behind)} in an earlier term. That's still not two winners of one term."
+  }
+
   ui.text(
-    "The rule is one winner for each term, and not one leader at a time. A leader that's cut off can't know that it has been replaced. It does no harm, because the servers that elected its successor refuse anything from an earlier term."
+    "The rule is one winner for each term, and not one leader at a time. A leader that's cut off can't know that it has been replaced. {harm}"
   )
   ui.text("To end the scare, deliver it any message from the later term. It will step down.")
 }
