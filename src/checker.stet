@@ -32,7 +32,9 @@ pub fn verdict(state: Cluster) -> Verdict {
 
   // It's the failure that happened first.
   claim if result is :failure(found) {
-    any at, win in state.wins { win == found.second and not has_rivals(state.wins[..at]) }
+    any at, win in state.wins {
+      win == found.second and state.wins[..at].has(found.first) and not has_rivals(state.wins[..at])
+    }
   }
 
   // Short of a failure, it's a scare exactly when some leader is stale.
