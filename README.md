@@ -24,7 +24,7 @@ The proofs are about the election, the checker, the histories and the contents o
 
 **The election**
 - With every safeguard on, no sequence of moves gives one term two winners. The only moves that are refused are those on a message that isn't there, those that need a server that's down, and restarting one that's up.
-- Each lesson's history is played without that lesson's safeguard, whether it's new or loaded. A server that lacks a safeguard acts differently in just the situation that the safeguard is for. That the cluster tells its servers which one they lack is only tested.
+- In each lesson's history, whether it's new or loaded, a move reaches the server that it names, and that server lacks just that lesson's safeguard. A server that lacks a safeguard acts differently in just the situation that the safeguard is for.
 
 **The checker, in every lesson**
 - A win is recorded exactly when a server becomes leader, with its term and the votes that it counted, and no move erases one.
@@ -45,7 +45,8 @@ The proofs are about the election, the checker, the histories and the contents o
 The proofs rely on Stet's compiler and on its library's claims, such as those for JSON. Apart from replaying, they're about calls that return, and don't rule out a panic. None rules out running out of memory.
 
 ## What's only tested
-- That the servers follow Raft's election rules, that each lesson's words describe the safeguard that it removes, and that its last hint wins it.
+- That the servers follow Raft's election rules, and that the network holds just what was sent and not yet taken.
+- That each lesson's words describe the safeguard that it removes, and that its last hint wins it.
 - The screens and keys: that the panel, the timeline and the trace mark the votes that the checker blames, that stale leaders are shown, that a rewind shows the earlier moment, that branches are compared rightly, and that `q` asks about unsaved moves. Colours and dimming aren't checked at all.
 - Files on the disk, including damaged ones, several saves at once and a power cut.
 - Speed, on a branch of 10,000 steps among 300 shorter ones, and with 40,000 messages in flight, of which thousands are taken from either end of the list.

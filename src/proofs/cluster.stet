@@ -1,5 +1,6 @@
 // Why no term has two winners while every safeguard is on: nobody votes for two candidates in one
 // term, each winner has three different voters, and two groups of three out of five overlap.
+// At the end is the proof that a cluster's servers lack the safeguard that it does.
 part of cluster
 
 data Vote { voter: Name, candidate: Name, term: Int }
@@ -80,4 +81,27 @@ proof fn share_a_voter(a: Win, b: Win, cast: [Vote]) {
   prove [a.ballots[0].voter, a.ballots[1].voter, a.ballots[2].voter].any(voter => {
     voter == b.ballots[0].voter or voter == b.ballots[1].voter or voter == b.ballots[2].voter
   })
+}
+
+// A move reaches the server that it names, which acts as a lone server would if it lacked the
+// safeguard that the cluster lacks.
+pub fn moves_by_its_own_rules(state: Cluster, move: Move) -> Bool {
+  claim result
+
+  next = state.after(move) else return true
+  name = match move {
+    :deliver(at) | :drop(at) | :duplicate(at) => state.in_flight[at].to
+    :time_out(named) | :crash(named) | :restart(named) => named
+  }
+
+  var alone = copy state.server(name)
+  match move {
+    :deliver(at) => _ = alone.receive(state.in_flight[at], next.step, state.missing)
+    :time_out(_) => _ = alone.time_out(name, next.step, state.missing)
+    :crash(_) => alone.crash(state.missing)
+    :restart(_) => alone.restart()
+    :drop(_) | :duplicate(_) => {}
+  }
+
+  next.server(name) == alone
 }
