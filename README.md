@@ -47,7 +47,7 @@ The proofs rely on Stet's compiler and on its library's claims, such as those fo
 ## What's only tested
 - That the servers follow Raft's election rules, and that the network holds just what was sent and not yet taken.
 - That each lesson's words describe the safeguard that it removes, and that its last hint wins it.
-- The screens and keys: that the panel, the timeline and the trace mark the votes that the checker blames, that stale leaders are shown, that a rewind shows the earlier moment, that branches are compared rightly, and that `q` asks about unsaved moves. Colours and dimming aren't checked at all.
+- The screens and keys: that the panel, the timeline and the trace mark the votes that the checker blames, that stale leaders are shown, that a rewind shows the earlier moment, that branches are compared rightly, that numbers of up to five digits fit in 80 columns, that a failed save is reported, and that `q` asks about unsaved moves. The dimming of rewound steps is tested, but colours aren't checked at all.
 - Files on the disk, including damaged ones, several saves at once and a power cut.
 - Speed, on a branch of 10,000 steps among 300 shorter ones, and with 40,000 messages in flight, of which thousands are taken from either end of the list.
 

@@ -92,3 +92,14 @@ test "in every lesson, a mark that means no change is only for a server that did
     }
   }
 }
+
+test "the lanes are dimmed for just the steps that have been rewound" {
+  now = each(0..=7)
+  var student = Student.new()
+  _ = student.play("t1 r12 r13 v21 v31 xr14 h12")
+  _ = student.press(left.repeat(7 - now))
+  for lane in student.frame().runs()[15..20] {
+    is_dim = lane.flat_map(run => List.filled(run.text.char_count(), run.style.dim))
+    for step in 0..=7 { expect is_dim[column_of(step, 0)] == (step > now) }
+  }
+}
