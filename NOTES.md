@@ -4,6 +4,11 @@
 - The spec doesn't name a protocol. This is Raft's election with no log: requests, votes, refusals and heartbeats.
 - It doesn't say whether the network may duplicate a message. It may, since one lesson needs that, and real networks do.
 - "Two winners of the same term" is read as two different servers, at any two moments of one branch. It's a failure even if the first has crashed or stepped down by then. One server that wins a term twice isn't one.
+- Should Ctrl-C ask about unsaved moves, as `q` does? Today it leaves at once and they're lost, as they are if the terminal is closed.
+- Should the first lesson need two leaders at once, as its challenge says? Today a stale leader wins it even if its successor crashed before it was elected.
+- Should a comparison tell votes apart by their terms? Today it compares only the voters, so in "Late mail" a candidate that counted an old vote is shown as equal to one that counted the same voter's new vote.
+- Should taking either copy of a duplicated message be the same move? Today they're different moves, so trying each makes two branches that look alike.
+- When two copies of the program share a file, whose place should be kept in a lesson that only one of them played? Today it's the last saver's, which may be step 0. No moves are lost.
 
 ## Rules that must always hold
 1. With every safeguard on, nothing I do gives one term two winners.
