@@ -1,14 +1,9 @@
 # Notes
 
 ## Open questions about the spec
-- The spec doesn't name a protocol. This is Raft's election with no log: requests, votes, refusals and heartbeats.
-- It doesn't say whether the network may duplicate a message. It may, since one lesson needs that, and real networks do.
-- "Two winners of the same term" is read as two different servers, at any two moments of one branch. It's a failure even if the first has crashed or stepped down by then. One server that wins a term twice isn't one.
-- Should Ctrl-C ask about unsaved moves, as `q` does? Today it leaves at once and they're lost, as they are if the terminal is closed.
 - Should the first lesson need two leaders at once, as its challenge says? Today a stale leader wins it even if its successor crashed before it was elected.
 - Should a comparison tell votes apart by their terms? Today it compares only the voters, so in "Late mail" a candidate that counted an old vote is shown as equal to one that counted the same voter's new vote.
 - Should taking either copy of a duplicated message be the same move? Today they're different moves, so trying each makes two branches that look alike.
-- When two copies of the program share a file, whose place should be kept in a lesson that only one of them played? Today it's the last saver's, which may be step 0. No moves are lost.
 
 ## Rules that must always hold
 1. With every safeguard on, nothing I do gives one term two winners.
@@ -20,14 +15,17 @@
 7. Each lesson removes just one safeguard, and can be won.
 
 ## Other rules
+- The protocol is Raft's election with no log: requests, votes, refusals and heartbeats. The network may duplicate a message.
 - A server asks for votes when it times out. A leader sends heartbeats instead, as it also does when it wins.
 - A crash loses a server's role and its count of votes. Messages to and from it stay in flight, and one can't be delivered to it until it restarts.
+- A failure is two different servers winning one term, at any two moments of a branch, even if the first has crashed or stepped down by then. One server that wins a term twice isn't one.
 - A leader is stale once anyone has won a later term, even if that winner has crashed.
 - If several terms are broken in one branch, the checker reports the one that broke first. A failure outranks a scare, but a stale leader's card still says that it's stale.
 - The votes responsible are both votes of a voter that backed both winners in the term, a vote from another term, and each count of a voter that was counted twice. If a winner had too few votes, all of its votes are, including its own.
 - The first lesson is won by a stale leader, and the others by a failure. A lesson stays won if that happened at any moment of any branch.
 - A move from the past that some branch already has follows that branch, and makes no copy. Branches can't be deleted: to start afresh, name another file.
 - A save has every lesson's branches and the place in each. It also keeps any branches that only the file has, as when two copies of the program share it, and those appear at the next start.
-- Nothing is saved unasked. `q` asks first if there are unsaved moves, but Ctrl-C (exit code 130) or a signal leaves without saving.
+- When two copies of the program share a file, the last to save sets the place in every lesson, even one that it never played.
+- Nothing is saved unasked. `q` asks first if there are unsaved moves, but Ctrl-C (exit code 130) or a signal leaves at once, without saving or asking.
 - A file that's damaged, or isn't this program's, is never overwritten. At the start, the program says why and exits with 1.
 - The program opens at the list of lessons, or where the student left off if the file exists.

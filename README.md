@@ -18,6 +18,7 @@ It needs a terminal of at least 80 by 24. To elect your first leader, press Ente
 | `w` | Ask the checker why, and trace a failure to its votes |
 | `h` `l` `?` | Hints, lessons, and help with the timeline's marks |
 | `s` `q` | Save, and quit |
+| Ctrl-C | Leave at once, without saving or asking |
 
 ## What's proved
 The proofs are about the election, the checker, the histories and the contents of a saved file. They stop short of the screen, the keys and the disk.

@@ -26,6 +26,13 @@ test "Ctrl-C isn't a success" {
   expect main() == 130
 }
 
+test "Ctrl-C leaves at once, without saving or asking" {
+  run_as_written()
+  Stdin.after(1s, "\rt")
+  expect exit_code_after("\x03") == 130 and Stdout.out.contains("candidate")
+  expect Fs.files.is_empty() and not Stdout.out.contains("aren't saved")
+}
+
 test "the terminal is put back after SIGTERM" {
   run_as_written()  // If the signal were lost, the program would rightly keep running.
   Signals.after(1s, :term)

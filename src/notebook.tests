@@ -66,6 +66,14 @@ test "a save keeps my lesson and my place, and saving again changes nothing" {
   expect Fs.files["work.json"] == first
 }
 
+test "the last to save sets the place, even in a lesson that it never played" {
+  with_script(:echo, "t1 t2").save("work.json")
+  with_script(:late_mail, "c3").save("work.json")
+
+  all = load("work.json") else panic("it wasn't saved")
+  expect all.history_of(:echo).step == 0 and all.history_of(:echo).moves().size == 2
+}
+
 test "a history that couldn't have happened is refused" {
   place = each(
     `"branch":0,"step":0,"branches":[]`,
