@@ -68,3 +68,25 @@ test "any branch can be compared, and each side has its own verdict" {
     .any(row => row.cut_text("FAILURE") is (yours, some(_)) and yours.contains("OK:"))
   expect has_row(screen, ["S3 follower t0, no vote", "≠ S3 follower t1, for S5"])
 }
+
+// S1 counts S2's vote for term 1 in branch 1, and its vote for term 2 in branch 2.
+test "an old vote isn't called equal to a current one" {
+  var student = Student.new(:late_mail)
+  _ = student.play("t1 r12 t1 r12 v21 xv21")
+  _ = student.press("{left}{left}{down.repeat(4)}\r")
+  _ = student.play("xv21")
+  screen = student.press("b")
+  expect has_row(screen, ["Branch 2 (yours)", "Branch 1"])
+  expect has_row(screen, ["has S1 S2 ", "≠ S1 candidate t2, for S1, has S1 S2(t1)"])
+  expect screen.count("≠") == 1 and screen.count(" = ") == 5 and not screen.contains("…")
+}
+
+test "the order in which votes were counted makes no difference" {
+  var student = Student.new()
+  _ = student.play("t1 r12 r13 v21 v31")
+  _ = student.press("{left}{left}")
+  _ = student.play("v31 v21")
+  screen = student.press("b")
+  expect screen.count(" = ") == 6 and not screen.contains("≠")
+  expect screen.count("S1 leader t1, for S1, has S1 S2 S3") == 2
+}
