@@ -1,3 +1,6 @@
+import random
+import ./lessons { Lesson }
+import ./scripts { chosen_move, parse_move }
 import ./student { Student, down, end, escape, home, left, right }
 
 // The same election twice. In branch 2, S3 crashes before the second request reaches it.
@@ -89,4 +92,59 @@ test "the order in which votes were counted makes no difference" {
   screen = student.press("b")
   expect screen.count(" = ") == 6 and not screen.contains("≠")
   expect screen.count("S1 leader t1, for S1, has S1 S2 S3") == 2
+}
+
+// Two branches that start with votes for S1 from two terms in flight, and go on at random. Most of
+// their few moves deliver those votes, so they often end nearly alike.
+fn with_close_branches(lesson: Lesson, edit rng: random.Rng) -> Student {
+  var student = Student.new(lesson)
+  for word in "t1 r12 r13 t1 r12 r13 dv21".words() {
+    student.app.play(parse_move(student.app.history().now(), word))
+  }
+
+  (fork, length) = (student.app.history().step, 1 + rng.below(3))
+  while student.app.history().branches.size == 1 {
+    student.app.go_to_step(fork)
+    for _ in 0..length {
+      state = student.app.history().now()
+      votes = List
+        .filled_by(state.in_flight.size, at => at)
+        .filter(at => state.in_flight[at].kind is :vote)
+      student.app.play(
+        if rng.below(4) > 0 and rng.choice(votes) is some(at) {
+          :deliver(at)
+        } else {
+          chosen_move(state, rng.below(10_000))
+        }
+      )
+    }
+  }
+
+  student
+}
+
+fn times_counted(one: Server, voter: Name, term: Int) -> Int {
+  one.tally.count(ballot => ballot.voter == voter and ballot.term == term)
+}
+
+fn stand_alike(a: Server, b: Server) -> Bool {
+  (a.role, a.term, a.voted_for) == (b.role, b.term, b.voted_for) and (a.tally + b.tally).all(it => {
+    times_counted(a, it.voter, it.term) == times_counted(b, it.voter, it.term)
+  })
+}
+
+test "a server's row says = just when its role, term, vote and counted votes are the same" {
+  lesson = each(Lesson.all)
+  var rng = random.new(1)
+  for _ in 0..100 {
+    var student = with_close_branches(lesson, edit rng)
+    screen = student.press("b")
+    tried = student.app.history()
+    (mine, other) = (tried.now(), history.replay(tried.missing, tried.branches[0]).state)
+    for name in Name.all {
+      is_alike = stand_alike(mine.server(name), other.server(name))
+      expect screen.contains("= {name.label} ") == is_alike
+      expect screen.contains("≠ {name.label} ") == not is_alike
+    }
+  }
 }
