@@ -2,7 +2,6 @@
 
 ## Open questions about the spec
 - Should the first lesson need two leaders at once, as its challenge says? Today a stale leader wins it even if its successor crashed before it was elected.
-- Should a comparison tell votes apart by their terms? Today it compares only the voters, so in "Late mail" a candidate that counted an old vote is shown as equal to one that counted the same voter's new vote.
 - Should taking either copy of a duplicated message be the same move? Today they're different moves, so trying each makes two branches that look alike.
 
 ## Rules that must always hold
@@ -13,6 +12,7 @@
 5. Branching never disturbs the original history.
 6. What I save comes back as it was, and saving never loses a history that the file already had.
 7. Each lesson removes just one safeguard, and can be won.
+8. The comparison says "=" of a server exactly when its role, term, vote, and the voters and terms of its counted votes are the same in both branches.
 
 ## Other rules
 - The protocol is Raft's election with no log: requests, votes, refusals and heartbeats. The network may duplicate a message.
@@ -24,6 +24,7 @@
 - The votes responsible are both votes of a voter that backed both winners in the term, a vote from another term, and each count of a voter that was counted twice. If a winner had too few votes, all of its votes are, including its own.
 - The first lesson is won by a stale leader, and the others by a failure. A lesson stays won if that happened at any moment of any branch.
 - A move from the past that some branch already has follows that branch, and makes no copy. Branches can't be deleted: to start afresh, name another file.
+- A comparison shows a counted vote from another term than the server's own with that term, as in "has S1 S2(t1)". The order of the votes and their steps don't matter, but a voter that was counted twice does. If a server's row is too long, its counted votes go on a second line.
 - A save has every lesson's branches and the place in each. It also keeps any branches that only the file has, as when two copies of the program share it, and those appear at the next start.
 - When two copies of the program share a file, the last to save sets the place in every lesson, even one that it never played.
 - Nothing is saved unasked. `q` asks first if there are unsaved moves, but Ctrl-C (exit code 130) or a signal leaves at once, without saving or asking.

@@ -13,6 +13,7 @@ import ./wording
 
 const max_listed = 4  // More branches than this scroll.
 const scroll_rows = 4
+const between_sides = 3  // Columns for = or ≠, and the gaps around it.
 
 pub fn show(edit app: App) {
   count = app.history().branches.size
@@ -30,7 +31,7 @@ pub fn show(edit app: App) {
     ui.text("There's nothing to compare yet. Rewind with ←, and make a different move.")
     ui.spacer()
   } else {
-    side_by_side(app.history(), app.compared)
+    ui.with_size((columns, _) => side_by_side(app.history(), app.compared, columns))
   }
 
   styles.key_row([
@@ -72,12 +73,12 @@ fn brief_headline(verdict: Verdict) -> Run {
   run(text, findings.headline(verdict).style)
 }
 
-fn side_by_side(tried: History, other: Size) {
+fn side_by_side(tried: History, other: Size, columns: Size) {
   left = history.replay(tried.missing, tried.moves())
   right = history.replay(tried.missing, tried.branches[other])
   shared = history.shared_steps(tried.moves(), tried.branches[other])
 
-  ui.column(height: :fill, padding: (2, 0), () => {
+  ui.column(height: :fill, () => {
     pair(
       run("Branch {tried.branch + 1} (yours) ends with", styles.accent),
       run("Branch {other + 1} ends with", styles.accent),
@@ -88,7 +89,12 @@ fn side_by_side(tried: History, other: Size) {
     )
     for name in Name.all {
       (a, b) = (standing(name, left.state.server(name)), standing(name, right.state.server(name)))
-      contrast(a, b, a != b)
+      if max(a.size, b.size) <= (columns - between_sides) / 2 {
+        contrast(a, b, a != b)
+      } else {
+        // The counted votes stay together, on a line of their own.
+        contrast(a.replace(", has", ",\nhas"), b.replace(", has", ",\nhas"), a != b)
+      }
     }
 
     (a, b) = (traffic(left.state), traffic(right.state))
@@ -107,8 +113,12 @@ fn side_by_side(tried: History, other: Size) {
 
     ui.label(parting, style: styles.strong)
     steps = "steps of {other}"
-    if ui.is_pressed(:left) { ui.scroll_by(steps, -scroll_rows) }
-    if ui.is_pressed(:right) { ui.scroll_by(steps, scroll_rows) }
+
+    // Long rows above may leave few steps in view, and scrolling mustn't pass over any.
+    (first, end) = ui.visible_items(steps)
+    rows = min(scroll_rows, end - first)
+    if ui.is_pressed(:left) { ui.scroll_by(steps, -rows) }
+    if ui.is_pressed(:right) { ui.scroll_by(steps, rows) }
     ui.scroll_list(
       steps,
       max(left.events.size, right.events.size) - shared,
@@ -133,10 +143,16 @@ fn contrast(left: Str, right: Str, differs: Bool) {
   pair(run(left, style), run(right, style), if differs { "≠" } else { "=" })
 }
 
+// Two servers are called equal if these words are, so they must leave out nothing but the order of
+// the votes and their steps.
 fn standing(name: Name, one: Server) -> Text {
   vote = if one.voted_for is some(chosen) { "for {chosen.label}" } else { "no vote" }
-  voters = wording.names(one.tally.map(ballot => ballot.voter).sorted_by(voter => Int(voter)))
-  "{name.label} {one.role.name} t{one.term}, {vote}{if voters.is_empty() { "" } else { ", has {voters}" }}"
+  counted = one.tally.sorted_by(ballot => (Int(ballot.voter), ballot.term)).map(ballot => {
+    "{ballot.voter.label}{if ballot.term == one.term { "" } else { "(t{ballot.term})" }}"
+  })
+
+  tally = if counted.is_empty() { "" } else { ", has {counted.join(" ")}" }
+  "{name.label} {one.role.name} t{one.term}, {vote}{tally}"
 }
 
 // How many of each message are in flight, whenever they were sent.

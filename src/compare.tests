@@ -1,6 +1,7 @@
 import random
 import ./lessons { Lesson }
 import ./scripts { chosen_move, parse_move }
+import ./server { Ballot }
 import ./student { Student, down, end, escape, home, left, right }
 
 // The same election twice. In branch 2, S3 crashes before the second request reaches it.
@@ -147,4 +148,45 @@ test "a server's row says = just when its role, term, vote and counted votes are
       expect screen.contains("≠ {name.label} ") == not is_alike
     }
   }
+}
+
+test "one voter's old and current votes are both shown, whichever was counted first" {
+  a = Ballot { voter: :s2, term: 1, cast_at: 2, counted_at: 5 }
+  b = Ballot { voter: :s2, term: 2, cast_at: 4, counted_at: 6 }
+  one = Server { role: :candidate, term: 2, voted_for: :s1, tally: each([a, b], [b, a]) }
+  expect standing(:s1, one) == "S1 candidate t2, for S1, has S2(t1) S2"
+}
+
+// In each of the last two of five branches, every server ends as a candidate in term 10 that has
+// counted an old vote. They differ from the start.
+fn with_five_long_rows() -> Student {
+  var student = Student.new(:late_mail)
+  asking = "t1 r12 t2 r23 t3 r34 t4 r45 t5 r51"
+  running = "{"t1 ".repeat(5)}{"t2 ".repeat(8)}{"t3 ".repeat(7)}{"t4 ".repeat(6)}{"t5 ".repeat(5)}"
+  whole = "{asking} {running} v21 v32 v43 v54 v15"
+  for script in ["c1", "c2", "c3", "c4 u4 {whole}", whole] {
+    student.app.go_to_step(0)
+    for word in script.words() {
+      student.app.play(parse_move(student.app.history().now(), word))
+    }
+  }
+
+  student
+}
+
+test "when every server's row is long, its votes are whole and scrolling shows every step" {
+  var student = with_five_long_rows()
+  var screen = student.press("b{down.repeat(3)}")
+  for votes in ["S1 S2(t1)", "S2 S3(t2)", "S3 S4(t3)", "S4 S5(t4)", "S1(t5) S5"] {
+    expect screen.count("has {votes}") == 2
+  }
+
+  var seen = Set<Int>()
+  for _ in 0..50 {
+    expect not screen.contains("…")
+    seen.extend(screen.lines().filter_map(row => row.cut('.').0.to_int()))
+    screen = student.press(right)
+  }
+
+  expect seen.size == student.app.history().moves().size
 }
