@@ -74,6 +74,17 @@ test "the last to save sets the place, even in a lesson that it never played" {
   expect all.history_of(:echo).step == 0 and all.history_of(:echo).moves().size == 2
 }
 
+test "two programs that take different copies of a message save one branch" {
+  for at in 0..2 {
+    var mine = with_script(:echo, "t1 dr12")
+    _ = mine.play(:deliver(at))
+    mine.save("work.json")
+  }
+
+  all = load("work.json") else panic("it wasn't saved")
+  expect all.current().branches.size == 1
+}
+
 test "a history that couldn't have happened is refused" {
   place = each(
     `"branch":0,"step":0,"branches":[]`,

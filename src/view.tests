@@ -130,6 +130,41 @@ test "on any page and at any size, a save either happens or says why it didn't" 
   expect student.session.has_quit() or screen.contains("Saved every") == not is_full
 }
 
+test "taking the other copy of a message starts no branch, and leaves nothing to save" {
+  key = each("\r", "x", "d")
+  (one, other) = each(("", down), (down, ""))
+  var student = Student.new(:echo)
+  _ = student.press("td{one}{key}s")
+  expect student.press("{left}{up}{other}{key}").contains("branch 1 of 1 · step 3 of 3")
+  _ = student.press("q")
+  expect student.session.has_quit()
+}
+
+test "delivering one copy and dropping the other are different moves" {
+  var student = Student.new(:echo)
+  expect student.press("td\r{left}{down}x").contains("branch 2 of 2 · step 3 of 3")
+}
+
+test "messages that were sent at different steps aren't copies" {
+  var student = Student.new()
+  _ = student.play("t1 r12 r13 v21 v31 t1 h12")
+  screen = student.press("{left}{down.repeat(4)}\r")
+  expect screen.contains("branch 2 of 2 · step 7 of 7")
+  expect screen.contains("S1 → S2  heartbeat t1  sent at 5")
+}
+
+test "a file with look-alike branches opens as it was, and either copy stays on my branch" {
+  // An earlier version saved these moves, after each copy had been delivered in turn.
+  text = `{"lesson":"echo","histories":[{"lesson":"echo","branch":1,"step":3,"branches":[[{"time_out":"s1"},{"duplicate":0},{"deliver":0}],[{"time_out":"s1"},{"duplicate":0},{"deliver":1}]]}]}`
+  Fs.files["old.json"] = copy text.bytes
+  var student = Student { ..Student.new(), app: App.new(notebook.load("old.json")) }
+  expect student.press("").contains("branch 2 of 2 · step 3 of 3")
+  expect student.press("b").contains("2  leaves 1 after step 2")
+  expect student.press("b{left}{each("", up)}\r").contains("branch 2 of 2 · step 3 of 3")
+  _ = student.press("q")
+  expect student.session.has_quit()
+}
+
 // Opens a file in which the script is played once every server is in `term`. It's the last of 302
 // branches, and the one before it differs by its last move.
 fn late_in_a_session(lesson: Lesson, term: Size, script: Str) -> Student {
