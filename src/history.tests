@@ -1,3 +1,4 @@
+import random
 import ./scripts { chosen_move, parse_move, played, recorded }
 
 fn History.run(edit self, script: Str) -> List<Landing> {
@@ -66,6 +67,44 @@ test "each moment is just as it was left" (missing: Safeguard?, actions: List<Ac
   for (branch, step, snapshot) in visited {
     history.go_to(branch, step)
     expect history.now() == snapshot
+  }
+}
+
+fn moves_on(at: Size) -> List<Move> { [:deliver(at), :drop(at), :duplicate(at)] }
+
+// Branches that take any copy of a message, as those in an older file may. Many look alike.
+fn with_look_alikes(edit rng: random.Rng) -> History {
+  var branches = List<List<Move>>()
+  for _ in 0..8 {
+    var moves = copy recorded("t1 dr12 dr12").moves()
+    for _ in 0..rng.below(4) { moves.push(moves_on(rng.below(4))[rng.below(3)]) }
+    branches.push(moves)
+  }
+
+  History.restore(none, branches, 0, 0) else panic("there were messages for all of those moves")
+}
+
+// An event has the message that was taken and not its position, so it's what the student can see.
+fn events_of(moves: [Move]) -> List<Event> { replay(none, moves).events }
+
+test "from the past, a move starts a branch just when no branch has the same events" {
+  var rng = random.new(each(0..10)), before = with_look_alikes(edit rng)
+  seen = before.branches.map(moves => events_of(moves))
+  for branch, events in seen {
+    for step in 0..events.size {
+      before.go_to(branch, step)
+      for move in List.filled_by(before.now().in_flight.size, at => moves_on(at)).join([]) {
+        var after = copy before, expected = before.now()
+        path = events[..step] + [expected.apply(move)]
+        landing = after.play(move)
+        expect after.now() == expected and events_of(after.past()) == path
+
+        is_known = seen.any(other => other.first_items(path.size) == path)
+        expect landing == if is_known { Landing.retraced } else { :branched }
+        expect (after.branches == before.branches) == is_known
+        expect (after.branch == branch) == (events[..=step] == path)
+      }
+    }
   }
 }
 
