@@ -2,7 +2,6 @@
 
 ## Open questions about the spec
 - Should the first lesson need two leaders at once, as its challenge says? Today a stale leader wins it even if its successor crashed before it was elected.
-- Should taking either copy of a duplicated message be the same move? Today they're different moves, so trying each makes two branches that look alike.
 
 ## Rules that must always hold
 1. With every safeguard on, nothing I do gives one term two winners.
@@ -13,6 +12,8 @@
 6. What I save comes back as it was, and saving never loses a history that the file already had.
 7. Each lesson removes just one safeguard, and can be won.
 8. The comparison says "=" of a server exactly when its role, term, vote, and the voters and terms of its counted votes are the same in both branches.
+9. Which copy of a message I take never decides whether a branch starts.
+10. Every history that I saved before still opens exactly as it was.
 
 ## Other rules
 - The protocol is Raft's election with no log: requests, votes, refusals and heartbeats. The network may duplicate a message.
@@ -23,7 +24,9 @@
 - If several terms are broken in one branch, the checker reports the one that broke first. A failure outranks a scare, but a stale leader's card still says that it's stale.
 - The votes responsible are both votes of a voter that backed both winners in the term, a vote from another term, and each count of a voter that was counted twice. If a winner had too few votes, all of its votes are, including its own.
 - The first lesson is won by a stale leader, and the others by a failure. A lesson stays won if that happened at any moment of any branch.
-- A move from the past that some branch already has follows that branch, and makes no copy. Branches can't be deleted: to start afresh, name another file.
+- Messages are copies if they have the same kind, sender, receiver and term, and were sent at the same step. Delivering any copy is the same move as delivering another, and so it is for dropping and for duplicating. It's recorded as a move on the first copy, so that's the one that a rewind selects.
+- A move from the past that some branch already has follows that branch, staying on mine if that one does, and there's nothing new to save. Branches can't be deleted: to start afresh, name another file.
+- An older file may have look-alike branches, which differ only in the copies that they took. They keep their numbers and their forks, and a move that several of them have follows the one that's closest to mine.
 - A comparison shows a counted vote from another term than the server's own with that term, as in "has S1 S2(t1)". The order of the votes and their steps don't matter, but a voter that was counted twice does. If a server's row is too long, its counted votes go on a second line.
 - A save has every lesson's branches and the place in each. It also keeps any branches that only the file has, as when two copies of the program share it, and those appear at the next start.
 - When two copies of the program share a file, the last to save sets the place in every lesson, even one that it never played.

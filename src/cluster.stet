@@ -186,6 +186,45 @@ pub fn Cluster.after(self, move: Move) -> Cluster? {
   next
 }
 
+// Equal messages are copies, and doing something to one is the same move as doing it to another.
+pub fn Cluster.is_same_move(self, a: Move, b: Move) -> Bool {
+  a == b or match (a, b) {
+    (:deliver(i), :deliver(j)) | (:drop(i), :drop(j)) | (:duplicate(i), :duplicate(j)) =>
+      i < @in_flight.size and j < @in_flight.size and @in_flight[i] == @in_flight[j]
+    else => false
+  }
+}
+
+// The same move, made on the first copy of its message.
+pub fn Cluster.on_first_copy(self, move: Move) -> Move {
+  claim @is_same_move(move, result)
+
+  match move {
+    :deliver(at) => :deliver(@first_copy(at))
+    :drop(at) => :drop(@first_copy(at))
+    :duplicate(at) => :duplicate(@first_copy(at))
+    :time_out(_) | :crash(_) | :restart(_) => move
+  }
+}
+
+// Returns `at` if there's no message there, so that the move is still refused.
+fn Cluster.first_copy(self, at: Size) -> Size {
+  claim if at < @in_flight.size {
+    result <= at
+      and @in_flight[result] == @in_flight[at]
+      and every earlier in 0..result { @in_flight[earlier] != @in_flight[at] }
+  } else {
+    result == at
+  }
+
+  message = @in_flight.get(at) else return at
+  for earlier in 0..at {
+    if @in_flight[earlier] == message { return earlier }
+  }
+
+  at
+}
+
 fn Cluster.subject_of(self, move: Move) -> Name {
   match move {
     :deliver(at) | :drop(at) | :duplicate(at) => {

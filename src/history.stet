@@ -177,14 +177,21 @@ pub fn History.go_to(edit self, branch: Size, step: Size) {
 
 pub fn History.play(edit self, move: Move) -> Landing {
   claim succeeds == cluster.is_allowed((old self).now(), move)
-  claim if succeeds { @past() == (old self).past() + [move] } else { self == old self }
+  claim if succeeds {
+    @step == old @step + 1 and goes_through(@missing, @moves(), (old self).past() + [move])
+  } else {
+    self == old self
+  }
+
   claim @missing == old @missing
 
   // Every branch stays exactly as it was, unless the student is at its very end and adds to it.
   claim @branches.size >= (old @branches).size
   claim every index, moves in old @branches {
     @branches[index] == moves
-      or (index == old @branch and old @step == moves.size and @branches[index] == moves + [move])
+      or (index == old @branch
+        and old @step == moves.size
+        and @branches[index] == moves + [(old self).now().on_first_copy(move)])
   }
 
   // The landing tells whether there's anything new to save.
@@ -193,21 +200,33 @@ pub fn History.play(edit self, move: Move) -> Landing {
     (result is :branched) == (@branches.size > (old @branches).size)
   }
 
-  // A move from the past that some branch already has makes no copy.
+  // A move from the past follows a branch that already has it, and stays on mine if that one does.
   claim if succeeds and old @step < (old self).moves().size {
-    (result is :retraced) == covers(old @branches, @past())
+    (result is :retraced)
+      == any moves in old @branches { goes_through(@missing, moves, (old self).past() + [move]) }
   }
 
-  var trial = @now()
-  _ = trial.apply(move)
+  claim if succeeds and goes_through(@missing, (old self).moves(), (old self).past() + [move]) {
+    @branch == old @branch
+  }
 
-  path = @past() + [move]
+  // The record doesn't show which copy was taken, so two programs that share a file agree on it.
+  state = @now()
+  recorded = state.on_first_copy(move)
+  var trial = copy state
+  _ = trial.apply(recorded)
+
+  path = @past() + [recorded]
+  prove every at in 0..=@step { is_playable(@missing, @past()[..at]) } by {
+    start_is_playable(@missing, @past(), at)
+  }
+
   var landing = Landing.retraced
   if @step == @moves().size {
-    @branches[@branch].push(move)
+    @branches[@branch].push(recorded)
     landing = :extended
-  } else if @moves()[@step] != move {
-    if @branches.find_where(moves => begins_with(moves, path)) is some(known) {
+  } else if not state.is_same_move(move, @moves()[@step]) {
+    if find_branch(@missing, @branches, path) is some(known) {
       @branch = known
     } else {
       @branch = @branches.size
@@ -218,6 +237,43 @@ pub fn History.play(edit self, move: Move) -> Landing {
 
   @step += 1
   landing
+}
+
+// `moves` begins with the same moves as `path`, though it may take other copies of the messages.
+pub spec fn goes_through(missing: Safeguard?, moves: [Move], path: [Move]) -> Bool {
+  path.size <= moves.size and every at, move in path {
+    outcome(missing, path[..at]) is some(state) and state.is_same_move(move, moves[at])
+  }
+}
+
+// An older file may have look-alike branches. Of those, this picks the closest to `path`.
+fn find_branch(missing: Safeguard?, branches: [List<Move>], path: [Move]) -> Size? {
+  proved require is_playable(missing, path)
+
+  claim match result {
+    some(found) => found < branches.size and goes_through(missing, branches[found], path)
+    none => every moves in branches { not goes_through(missing, moves, path) }
+  }
+
+  var state = Cluster.new(missing), alike = List.filled_by(branches.size, index => Size(index))
+  for at, move in path {
+    invariant is_outcome(state, missing, path[..at]) and state.step == at
+    invariant every index in alike {
+      index < branches.size and goes_through(missing, branches[index], path[..at])
+    }
+
+    invariant every index, moves in branches {
+      alike.has(index) or not goes_through(missing, moves, path)
+    }
+
+    proof start_is_playable(missing, path, at + 1)
+    alike.retain(
+      index => at < branches[index].size and state.is_same_move(move, branches[index][at])
+    )
+    _ = redo(edit state, move)
+  }
+
+  alike.min_by(index => -shared_steps(branches[index], path))
 }
 
 // Adds whatever `other` has that this doesn't, and stays at the same moment.
@@ -278,6 +334,17 @@ pub fn rewinding_restores(original: History, moves: [Move]) -> Bool {
 
   history.go_to(original.branch, original.step)
   history.now() == original.now()
+}
+
+// Takes each of two copies of a message from the same moment, and returns whether the histories
+// come out the same.
+pub fn either_copy_will_do(original: History, a: Move, b: Move) -> Bool {
+  claim if original.now().is_same_move(a, b) { result }
+
+  var one = copy original, other = copy original
+  _ = one.play(a) catch _ {}
+  _ = other.play(b) catch _ {}
+  one == other
 }
 
 // The steps of the current branch after which some other branch goes a different way.

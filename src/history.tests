@@ -108,6 +108,15 @@ test "from the past, a move starts a branch just when no branch has the same eve
   }
 }
 
+test "of two look-alike branches that have a move, it follows the one with my very past" {
+  opening = copy recorded("t1 dr12").moves()
+  branches = [(0, Name.s3), (1, :s3), (1, :s4)].map(
+    ((at, name)) => opening + [Move.deliver(at), :crash(name)]
+  )
+  var history = History.restore(none, branches, 2, 3) else panic("those moves are allowed")
+  expect history.run("c3") == [:retraced] and history.branch == 1
+}
+
 test "a branch's origin is the earliest branch that it shares the most with" {
   var history = recorded("t1 t2 t3 t4")
   for (branch, step, script) in [(0, 1, "c1 c2 c3"), (1, 3, "c4"), (2, 1, "c5")] {
