@@ -275,7 +275,13 @@ fn Cluster.deliver(edit self, at: Size) -> Reaction {
 }
 
 fn to_others(kind: Kind, from: Name, term: Int, step: Int) -> List<Message> {
-  claim every message in result { message.kind == kind and message.term == term }
+  claim every message in result {
+    message.kind == kind and message.term == term and message.sent_at == step
+  }
+
+  claim every at, message in result {
+    every earlier in result[..at] { Int(earlier.to) < Int(message.to) }
+  }
 
   Name.all.filter(to => to != from).map(to => Message { kind, from, to, term, sent_at: step })
 }
