@@ -36,3 +36,15 @@ test "hints come one at a time and whole, and start again in another lesson" {
 
   expect student.press("l{if lesson is :warm_up { down } else { up }}\rh").contains("Hint 1 of 3")
 }
+
+test "the first lesson asks for a stale leader, which wins it even if its successor is down" {
+  var student = Student.new()
+  challenge = copy student.press("").lines()[1]
+  expect challenge.contains("Every safeguard is on.") and challenge.contains("a stale leader")
+  expect not challenge.contains("at once") and not challenge.contains("…")
+
+  screen = student.play("t1 r12 r13 t2 r23 r24 v32 v42 c2 v21 v31")
+  expect screen.contains("step 11 of 11") and screen.contains("✓ Lesson won!")
+  expect screen.lines().any(row => row.starts_with("│stale ★     t1││down "))
+  expect not screen.contains("leader ★")
+}
