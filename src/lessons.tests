@@ -1,3 +1,4 @@
+import ./findings
 import ./scripts { played, recorded }
 
 // Each of these does what the lesson's last hint says.
@@ -19,6 +20,14 @@ test "each lesson is won by its last hint, and not a move sooner" {
   expect lesson.is_won_in(recorded(solution(lesson), lesson.missing))
   (all_but_last, _) = solution(lesson).cut_last(' ')
   expect not lesson.is_won_in(recorded(all_but_last, lesson.missing))
+}
+
+test "each challenge asks for what the checker reports when the lesson is won, in its words" {
+  lesson = each(Lesson.all)
+  won = findings.headline(checker.verdict(played(solution(lesson), lesson.missing)))
+  for finding in ["a stale leader", "two winners"] {
+    expect challenge(lesson).contains(finding) == won.text.contains(finding)
+  }
 }
 
 test "each safeguard has one lesson" {
