@@ -1,7 +1,7 @@
 # Notes
 
 ## Open questions about the spec
-- Should the first lesson need two leaders at once, as its challenge says? Today a stale leader wins it even if its successor crashed before it was elected.
+None.
 
 ## Rules that must always hold
 1. With every safeguard on, nothing I do gives one term two winners.
@@ -23,7 +23,7 @@
 - A leader is stale once anyone has won a later term, even if that winner has crashed.
 - If several terms are broken in one branch, the checker reports the one that broke first. A failure outranks a scare, but a stale leader's card still says that it's stale.
 - The votes responsible are both votes of a voter that backed both winners in the term, a vote from another term, and each count of a voter that was counted twice. If a winner had too few votes, all of its votes are, including its own.
-- The first lesson is won by a stale leader, and the others by a failure. A lesson stays won if that happened at any moment of any branch.
+- The first lesson is won by a stale leader, and the others by a failure, and each challenge asks for just that. A lesson stays won if that happened at any moment of any branch.
 - Messages are copies if they have the same kind, sender, receiver and term, and were sent at the same step. Delivering any copy is the same move as delivering another, and so it is for dropping and for duplicating. It's recorded as a move on the first copy, so that's the one that a rewind selects.
 - A move from the past that some branch already has follows that branch, staying on mine if that one does, and there's nothing new to save. Branches can't be deleted: to start afresh, name another file.
 - An older file may have look-alike branches, which differ only in the copies that they took. They keep their numbers and their forks, and a move that several of them have follows the one that's closest to mine.

@@ -31,7 +31,7 @@ pub table rule(safeguard: Safeguard) -> Str {
 
 // One line, which stays on the screen during the lesson.
 pub table challenge(lesson: Lesson) -> Str {
-  :warm_up        => "Every safeguard is on. Get two leaders at once, in different terms."
+  :warm_up        => "Every safeguard is on. Get a stale leader: one whose rival won a later term."
   :generous_voter => "A server votes for everyone who asks. Give one term two winners."
   :two_is_enough  => "Two votes win, instead of three. Give one term two winners."
   :forgotten_vote => "A crash makes a server forget its vote. Give one term two winners."
