@@ -32,6 +32,7 @@ The proofs are about the election, the checker, the histories and the contents o
 - A failure is reported exactly when two servers have led one term, at any moments up to now, and it's the one that happened first. Short of that, a scare is reported exactly when a server leads a term before one that has been won, and it lists just those servers.
 - The trace of a failure has at least one fault. It has every fault in the two winners' votes, and no other: one voter backed both, a vote was for another term, a voter was counted twice, or there were too few. The votes that it blames are exactly the ones at fault.
 - Each vote in a trace was really given to that winner, and counted, at the steps that it names.
+- A verdict's headline is given green for OK, magenta for a scare and red for a failure. Drawing it in that colour is only tested.
 - A lesson counts as won exactly if its goal was met at some moment of some branch.
 
 **Histories**
@@ -48,9 +49,9 @@ The proofs rely on Stet's compiler and on its library's claims, such as those fo
 
 ## What's only tested
 - That the servers follow Raft's election rules, and that the network holds just what was sent and not yet taken.
-- That each lesson's words describe the safeguard that it removes, and that its last hint wins it.
-- The screens and keys: that the panel, the timeline and the trace mark the votes that the checker blames, that stale leaders are shown, that a rewind shows the earlier moment, that branches are compared rightly, that numbers of up to five digits fit in 80 columns, that a failed save is reported, and that `q` asks about unsaved moves. The dimming of rewound steps is tested, but colours aren't checked at all.
-- Files on the disk, including damaged ones, several saves at once and a power cut.
+- That each lesson's words describe the safeguard that it removes, that its challenge names the verdict that wins it, and that its last hint wins it.
+- The screens and keys: that the panel, the timeline and the trace mark the votes that the checker blames, that stale leaders are shown, that a rewind shows the earlier moment, that branches are compared rightly, that numbers of up to five digits fit in 80 columns, that a failed save is reported, and that `q` asks about unsaved moves. So are the dimming of rewound steps, and the colours of verdicts, stale leaders and blamed votes on the board, the checker's page and the comparison. Other colours aren't checked.
+- Files on the disk, including damaged ones, older ones with look-alike branches, several saves at once and a power cut.
 - Speed, on a branch of 10,000 steps among 300 shorter ones, and with 40,000 messages in flight, of which thousands are taken from either end of the list.
 
 ## What's checked as it runs

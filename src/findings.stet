@@ -10,6 +10,11 @@ import ./styles { run }
 import ./wording
 
 pub fn headline(verdict: Verdict) -> Run {
+  // Color is the first thing that a student sees, so only a failure is red.
+  claim (result.style.color is :green) == (verdict is :calm)
+  claim (result.style.color is :magenta) == (verdict is :scare(_))
+  claim (result.style.color is :red) == (verdict is :failure(_))
+
   match verdict {
     :calm => run("OK: no term has two winners", styles.good)
     :scare(_) => run("Harmless: a stale leader", styles.stale)

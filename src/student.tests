@@ -1,6 +1,6 @@
 // Types at the interface and reads its screen, with no terminal.
 import extra/term_ui as ui
-import extra/tui { Frame }
+import extra/tui { Color, Frame }
 import ./app { App }
 import ./lessons { Lesson }
 import ./notebook { Notebook }
@@ -34,6 +34,11 @@ pub fn Student.frame(edit self) -> Frame {
 pub fn Student.press(edit self, keys: Str) -> Text {
   @session.send_keys(keys, uses_alt: false)
   @frame().text()
+}
+
+// The color of each piece of the screen that has all of this text in one style, in reading order.
+pub fn Student.colors_of(edit self, text: Str) -> List<Color> {
+  @frame().runs().join([]).filter(run => run.text.contains(text)).map(run => run.style.color)
 }
 
 // Plays a script of moves by the keys that a student would use, and returns the screen.
