@@ -62,6 +62,7 @@ proof fn either_copy_leaves_the_same(state: Cluster, i: Int, k: Int) {
   claim all.without(i) == all.without(k)
   claim all[..=i] + [all[i]] + all[i + 1..] == all[..=k] + [all[k]] + all[k + 1..]
 
+  // Anything between two copies was sent neither before them nor after, so it's a copy too.
   prove every between in i..=k { all[between] == all[i] }
 }
 
@@ -73,7 +74,6 @@ proof fn same_moves_same_cluster(missing: Safeguard?, moves: [Move], path: [Move
 
   if path.size > 0 {
     last = path.size - 1
-    prove every at in 0..last { path[..last][..at] == path[..at] }
     same_moves_same_cluster(missing, moves[..last], path[..last])
     outcome_is_in_order(missing, path[..last])
     if outcome(missing, path[..last]) is some(one)
