@@ -212,10 +212,11 @@ pub fn History.play(edit self, move: Move) -> Landing {
     @branch == old @branch
   }
 
+  var trial = @now()
+  is_next = @moves().get(@step) is some(next) and trial.is_same_move(move, next)
+
   // The record doesn't show which copy was taken, so two programs that share a file agree on it.
-  state = @now()
-  recorded = state.on_first_copy(move)
-  var trial = copy state
+  recorded = trial.on_first_copy(move)
   _ = trial.apply(recorded)
 
   path = @past() + [recorded]
@@ -227,7 +228,7 @@ pub fn History.play(edit self, move: Move) -> Landing {
   if @step == @moves().size {
     @branches[@branch].push(recorded)
     landing = :extended
-  } else if not state.is_same_move(move, @moves()[@step]) {
+  } else if not is_next {
     if find_branch(@missing, @branches, path) is some(known) {
       @branch = known
     } else {
