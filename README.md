@@ -39,7 +39,7 @@ The proofs are about the election, the checker, the histories and the contents o
 - Every branch has only moves that are allowed, so replaying one can't panic. A saved history is accepted exactly if its moves are allowed and its place exists.
 - After any moves, going back to an earlier moment gives exactly the servers, messages and record of wins that it had.
 - No operation on a history shortens, alters or renumbers a branch. A move adds only to the branch whose end you're at, or starts a new one, and leaves the other lessons alone. If it adds anything, it's marked as unsaved.
-- A move from the past starts a branch exactly if no branch has it, whichever copies of the messages that branch took, and it stays on your branch if that has it. Taking either copy of a message leaves exactly the same history, and just the servers and messages that the move gives.
+- A move from the past starts a branch exactly if no branch has it, whichever copies of the messages that branch took, and it stays on your branch if that has it. Taking either copy of a message leaves exactly the same history, and just the servers and messages that the move gives. Which messages count as copies is only tested.
 
 **Saving**
 - The text that a save makes for a new file reads back as exactly your work. For a file that exists, it reads back with every branch of both and no others, and with your lesson and your place in each. A branch may be longer, if the file had more of it.
