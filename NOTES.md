@@ -14,6 +14,8 @@ None.
 8. The comparison says "=" of a server exactly when its role, term, vote, and the voters and terms of its counted votes are the same in both branches.
 9. Which copy of a message I take never decides whether a branch starts.
 10. Every history that I saved before still opens exactly as it was.
+11. At every step, a replay shows just the servers, messages and verdict that lesson 1 gives for the same moves, apart from step numbers. So it never has two winners of one term.
+12. Looking at a replay changes nothing, and playing on only ever adds to lesson 1.
 
 ## Other rules
 - The protocol is Raft's election with no log: requests, votes, refusals and heartbeats. The network may duplicate a message.
@@ -28,6 +30,12 @@ None.
 - A move from the past that some branch already has follows that branch, staying on mine if that one does, and there's nothing new to save. Branches can't be deleted: to start afresh, name another file.
 - An older file may have look-alike branches, which differ only in the copies that they took. They keep their numbers and their forks, and a move that several of them have follows the one that's closest to mine.
 - A comparison shows a counted vote from another term than the server's own with that term, as in "has S1 S2(t1)". The order of the votes and their steps don't matter, but a voter that was counted twice does. If a server's row is too long, its counted votes go on a second line.
+- In lessons 2 to 9, `r` on any page replays my whole branch, including rewound steps, on servers that have every safeguard. In lesson 1, or with no moves, it shows the board with a notice of why not. The help offers it, and so do the keys and the "Lesson won" line of lessons 2 to 9.
+- A replay's steps keep my branch's numbers, and timeouts, crashes and restarts happen to the same server. A move on a message acts on its counterpart: any copy in flight in the replay with the same sender and receiver, sent at the same step, whatever its kind and term. With no counterpart, the step is skipped and changes nothing. Messages that only the replay sends stay in flight.
+- A replay's step is marked "≠" if it's skipped, if the counterpart has another kind or term, or if the server that it times out, crashes, restarts or delivers to is different afterwards, by rule 8. Any other is marked "=".
+- The replay's page names the safeguard, and says at which step it first acts, which is the first "≠", or that it changes nothing. It opens at that step, or else at the last. It compares the two sides just after the selected step, which is always in view, and tells what happened there with the safeguard, or that the message was never sent.
+- In a replay, ↑ ↓ Home End select a step, and ← → jump to the previous or next "≠", if there is one. Esc or `r` goes back to the board as I left it.
+- Enter in a replay is the same as opening lesson 1, pressing Home and making the replay's moves by hand, up to and including the selected step, without the skipped ones. A notice names the lesson and branch that they came from, and counts the steps that were skipped up to there. That lesson keeps its branches and my place.
 - A save has every lesson's branches and the place in each. It also keeps any branches that only the file has, as when two copies of the program share it, and those appear at the next start.
 - When two copies of the program share a file, the last to save sets the place in every lesson, even one that it never played.
 - Nothing is saved unasked. `q` asks first if there are unsaved moves, but Ctrl-C (exit code 130) or a signal leaves at once, without saving or asking.
