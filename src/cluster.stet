@@ -62,11 +62,22 @@ pub type Cluster {
   claim every name: Name { @servers[Int(name)].term <= @step }
   claim @step >= 0 and every message in @in_flight { message.term <= @step }
 
+  // Messages stay in flight in the order that they were sent, so one can be found by halving.
+  claim is_in_order(@in_flight.items(), @step)
+
   // This is why the first claim stays true.
   claim if @missing is none { is_sound(@servers, @in_flight.items(), @wins, @cast) }
 
 pub spec fn has_won(wins: [Win], name: Name, term: Int) -> Bool {
   any win in wins { win.winner == name and win.term == term }
+}
+
+pub spec fn is_in_order(in_flight: [Message], step: Int) -> Bool {
+  every i, a in in_flight {
+    a.sent_at <= step and every k, b in in_flight {
+      if i < k { a == b or comes_before(a, b.sent_at, b.to) }
+    }
+  }
 }
 
 pub fn Cluster.new(missing: Safeguard?) -> Cluster {
@@ -218,11 +229,42 @@ fn Cluster.first_copy(self, at: Size) -> Size {
   }
 
   message = @in_flight.get(at) else return at
-  for earlier in 0..at {
-    if @in_flight[earlier] == message { return earlier }
+  @count_sent_before(message.sent_at, message.to)
+}
+
+// The position of the first copy of what one server sent another at a step, if that's in flight.
+pub fn Cluster.find_message(self, from: Name, to: Name, sent_at: Int) -> Size? {
+  claim match result {
+    some(at) => at < @in_flight.size and was_sent_as(@in_flight[at], from, to, sent_at)
+    none => every message in @in_flight { not was_sent_as(message, from, to, sent_at) }
   }
 
-  at
+  at = @count_sent_before(sent_at, to)
+  found = try @in_flight.get(at)
+  if found.from == from and found.to == to and found.sent_at == sent_at { at } else { none }
+}
+
+pub spec fn was_sent_as(message: Message, from: Name, to: Name, sent_at: Int) -> Bool {
+  message.from == from and message.to == to and message.sent_at == sent_at
+}
+
+// How many of the messages in flight come before any that was sent to this server at this step.
+fn Cluster.count_sent_before(self, sent_at: Int, to: Name) -> Size {
+  claim result <= @in_flight.size and every at, message in @in_flight.items() {
+    (at < result) == comes_before(message, sent_at, to)
+  }
+
+  var low: Size = 0, high: Size = @in_flight.size
+  while low < high {
+    middle = (low + high) / 2
+    if comes_before(@in_flight[middle], sent_at, to) { low = middle + 1 } else { high = middle }
+  }
+
+  low
+}
+
+fn comes_before(message: Message, sent_at: Int, to: Name) -> Bool {
+  message.sent_at < sent_at or (message.sent_at == sent_at and Int(message.to) < Int(to))
 }
 
 fn Cluster.subject_of(self, move: Move) -> Name {
@@ -237,6 +279,7 @@ fn Cluster.subject_of(self, move: Move) -> Name {
 
 fn Cluster.time_out(edit self, name: Name) -> Reaction {
   proved require @servers[Int(name)].term < @step
+  proved require every earlier in @in_flight { earlier.sent_at < @step }
 
   edit sender = @servers[Int(name)]
   reaction = sender.time_out(name, @step, @missing)
@@ -252,6 +295,8 @@ fn Cluster.time_out(edit self, name: Name) -> Reaction {
 }
 
 fn Cluster.deliver(edit self, at: Size) -> Reaction {
+  proved require every earlier in @in_flight { earlier.sent_at < @step }
+
   message = @in_flight.remove(at)
   name = message.to
   edit receiver = @servers[Int(name)]

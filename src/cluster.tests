@@ -99,3 +99,25 @@ test "in every lesson, the record has just the times that a server became leader
 
   expect total > 0
 }
+
+test "a message and its first copy are found where a walk along the list finds them" (
+  missing: Safeguard?,
+  choices: List<u16>,
+) {
+  var state = Cluster.new(missing)
+  for choice in choices.first_items(60) { _ = state.apply(chosen_move(state, choice)) }
+
+  all = state.in_flight.into_list()
+  for at, message in all {
+    expect state.on_first_copy(:drop(at)) == :drop(all.find(message) else panic("it's there"))
+  }
+
+  for step in 0..=state.step + 1 {
+    for from in Name.all {
+      for to in Name.all {
+        expect state.find_message(from, to, step)
+          == all.find_where(it => it.from == from and it.to == to and it.sent_at == step)
+      }
+    }
+  }
+}

@@ -3,7 +3,7 @@
 // Only moves are stored. The cluster at any moment is worked out by replaying the moves before it,
 // so a rewind has no state that it could forget to restore.
 import ./cluster { Cluster, Event, Move }
-import ./server { Message, Name, Safeguard }
+import ./server { Name, Safeguard }
 
 part proofs/history
 

@@ -14,36 +14,8 @@ pub fn playing_makes_the_move(original: History, move: Move) -> Bool {
   history.now() == expected
 }
 
-spec fn is_sent_before(a: Message, b: Message) -> Bool {
-  a.sent_at < b.sent_at or (a.sent_at == b.sent_at and Int(a.to) < Int(b.to))
-}
-
-spec fn is_in_order(state: Cluster) -> Bool {
-  every i, a in state.in_flight.items() {
-    a.sent_at <= state.step and every k, b in state.in_flight.items() {
-      if i < k { a == b or is_sent_before(a, b) }
-    }
-  }
-}
-
-proof fn stays_in_order(state: Cluster, move: Move) {
-  require is_in_order(state)
-
-  claim if state.after(move) is some(next) { is_in_order(next) }
-}
-
-proof fn outcome_is_in_order(missing: Safeguard?, moves: [Move]) {
-  claim if outcome(missing, moves) is some(state) { is_in_order(state) }
-
-  if moves.size > 0 {
-    last = moves.size - 1
-    outcome_is_in_order(missing, moves[..last])
-    if outcome(missing, moves[..last]) is some(state) { stays_in_order(state, moves[last]) }
-  }
-}
-
 proof fn same_move_same_cluster(one: Cluster, other: Cluster, a: Move, b: Move) {
-  require one == other, is_in_order(one), one.is_same_move(a, b)
+  require one == other, one.is_same_move(a, b)
 
   claim one.after(a) == other.after(b)
 
@@ -55,7 +27,7 @@ proof fn same_move_same_cluster(one: Cluster, other: Cluster, a: Move, b: Move) 
 }
 
 proof fn either_copy_leaves_the_same(state: Cluster, i: Int, k: Int) {
-  require is_in_order(state), 0 <= i < k < state.in_flight.size
+  require 0 <= i < k < state.in_flight.size
   require state.in_flight[i] == state.in_flight[k]
 
   spec all = state.in_flight.items()
@@ -75,7 +47,6 @@ proof fn same_moves_same_cluster(missing: Safeguard?, moves: [Move], path: [Move
   if path.size > 0 {
     last = path.size - 1
     same_moves_same_cluster(missing, moves[..last], path[..last])
-    outcome_is_in_order(missing, path[..last])
     if outcome(missing, path[..last]) is some(one)
         and outcome(missing, moves[..last]) is some(other) {
       same_move_same_cluster(one, other, path[last], moves[last])
