@@ -7,7 +7,7 @@ import ./checker { Verdict }
 import ./cluster { Cluster }
 import ./findings
 import ./history { History, Replay }
-import ./server { Name, Server }
+import ./server { Name }
 import ./styles { run }
 import ./wording
 
@@ -88,7 +88,8 @@ fn side_by_side(tried: History, other: Size, columns: Size) {
       findings.headline(checker.verdict(right.state)),
     )
     for name in Name.all {
-      (a, b) = (standing(name, left.state.server(name)), standing(name, right.state.server(name)))
+      a = wording.standing(name, left.state.server(name))
+      b = wording.standing(name, right.state.server(name))
       if max(a.size, b.size) <= (columns - between_sides) / 2 {
         contrast(a, b, a != b)
       } else {
@@ -141,18 +142,6 @@ fn pair(left: Run, right: Run, between: Str = " ") {
 fn contrast(left: Str, right: Str, differs: Bool) {
   style = if differs { Style { color: :yellow } } else { styles.muted }
   pair(run(left, style), run(right, style), if differs { "≠" } else { "=" })
-}
-
-// Two servers are called equal if these words are, so they must leave out nothing but the order of
-// the votes and their steps.
-fn standing(name: Name, one: Server) -> Text {
-  vote = if one.voted_for is some(chosen) { "for {chosen.label}" } else { "no vote" }
-  counted = one.tally.sorted_by(ballot => (Int(ballot.voter), ballot.term)).map(ballot => {
-    "{ballot.voter.label}{if ballot.term == one.term { "" } else { "(t{ballot.term})" }}"
-  })
-
-  tally = if counted.is_empty() { "" } else { ", has {counted.join(" ")}" }
-  "{name.label} {one.role.name} t{one.term}, {vote}{tally}"
 }
 
 // How many of each message are in flight, whenever they were sent.

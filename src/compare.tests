@@ -1,7 +1,7 @@
 import random
 import ./lessons { Lesson }
 import ./scripts { chosen_move, parse_move }
-import ./server { Ballot }
+import ./server { Ballot, Server }
 import ./student { Student, down, end, escape, home, left, right }
 
 // The same election twice. In branch 2, S3 crashes before the second request reaches it.
@@ -154,7 +154,7 @@ test "one voter's old and current votes are both shown, whichever was counted fi
   a = Ballot { voter: :s2, term: 1, cast_at: 2, counted_at: 5 }
   b = Ballot { voter: :s2, term: 2, cast_at: 4, counted_at: 6 }
   one = Server { role: :candidate, term: 2, voted_for: :s1, tally: each([a, b], [b, a]) }
-  expect standing(:s1, one) == "S1 candidate t2, for S1, has S2(t1) S2"
+  expect wording.standing(:s1, one) == "S1 candidate t2, for S1, has S2(t1) S2"
 }
 
 // In each of the last two of five branches, every server ends as a candidate in term 10 that has

@@ -1,6 +1,6 @@
-// Puts messages, events and refusals into words.
+// Puts servers, messages, events and refusals into words.
 import ./cluster { Event, Refusal }
-import ./server { Message, Name, Reaction }
+import ./server { Message, Name, Reaction, Server }
 
 // A few words on what the student did, for a list of steps.
 pub fn summary(event: Event) -> Text {
@@ -22,6 +22,18 @@ pub fn summary(event: Event) -> Text {
 
 pub fn route(message: Message) -> Text {
   "{message.kind.name} {message.from.label}→{message.to.label} t{message.term}"
+}
+
+// Two servers are called equal if these words are, so they must leave out nothing but the order of
+// the votes and their steps.
+pub fn standing(name: Name, one: Server) -> Text {
+  vote = if one.voted_for is some(chosen) { "for {chosen.label}" } else { "no vote" }
+  counted = one.tally.sorted_by(ballot => (Int(ballot.voter), ballot.term)).map(ballot => {
+    "{ballot.voter.label}{if ballot.term == one.term { "" } else { "(t{ballot.term})" }}"
+  })
+
+  tally = if counted.is_empty() { "" } else { ", has {counted.join(" ")}" }
+  "{name.label} {one.role.name} t{one.term}, {vote}{tally}"
 }
 
 // What happened, and why, in a sentence or two.

@@ -1,0 +1,85 @@
+// A branch's moves, made again on servers that have every safeguard.
+//
+// Steps have the branch's numbers, from 1. The safe cluster doesn't count a step that's skipped, so
+// its own numbers, such as a message's `sent_at`, may be lower.
+import ./cluster { Cluster, Event, Move }
+import ./history { History }
+import ./server { Message }
+import ./wording
+
+pub data Step {
+  played: Event,
+  safe: Event?,      // This is none if the step is skipped.
+  safe_moves: Size,  // How many moves the safe cluster has made, once this step is over.
+}
+
+pub type SafeReplay {
+  pub readonly steps: List<Step>,
+  pub readonly moves: List<Move>,  // One for each step that isn't skipped.
+}
+  claim history.is_playable(none, @moves)
+  claim every step in @steps { step.safe_moves <= @moves.size }
+
+// Replays the whole of the current branch, including any moves that have been rewound.
+pub fn SafeReplay.of(tried: History) -> SafeReplay {
+  var played = Cluster.new(tried.missing), safe = Cluster.new(none)
+  var steps = List<Step>(), moves = List<Move>()
+  for move in tried.moves() {
+    event = history.redo(edit played, move)
+    var safe_event: Event? = none
+    if safe_move(event, steps, safe) is some(same) {
+      safe_event = history.redo(edit safe, same)
+      moves.push(same)
+    }
+
+    steps.push(Step { played: event, safe: safe_event, safe_moves: moves.size })
+  }
+
+  SafeReplay { steps, moves }
+}
+
+// Returns none if the move was on a message that has no counterpart.
+fn safe_move(played: Event, earlier: [Step], safe: Cluster) -> Move? {
+  match played.what {
+    :delivered(message, _) => :deliver(try find_counterpart(message, earlier, safe))
+    :dropped(message) => :drop(try find_counterpart(message, earlier, safe))
+    :duplicated(message) => :duplicate(try find_counterpart(message, earlier, safe))
+    :timed_out(_) => :time_out(played.subject)
+    :crashed => :crash(played.subject)
+    :restarted => :restart(played.subject)
+  }
+}
+
+fn find_counterpart(message: Message, earlier: [Step], safe: Cluster) -> Size? {
+  // A skipped step sends nothing, and its `safe_moves` belongs to a step before it.
+  sending = earlier[message.sent_at - 1]
+  if sending.safe is none { return none }
+  safe.find_message(message.from, message.to, sending.safe_moves)
+}
+
+// The moves that the safe cluster has made once this step is over.
+pub fn SafeReplay.moves_through(self, step: Size) -> [Move] {
+  @moves[..@steps[step - 1].safe_moves]
+}
+
+pub fn SafeReplay.state_after(self, step: Size) -> Cluster {
+  history.replay(none, @moves_through(step)).state
+}
+
+// Whether the step is marked "≠".
+pub fn Step.differs(self) -> Bool {
+  safe = @safe else return true
+  if message_of(@played) is some(mine) and message_of(safe) is some(counterpart) {
+    if mine.kind != counterpart.kind or mine.term != counterpart.term { return true }
+  }
+
+  if @played.what is :dropped(_) | :duplicated(_) { return false }
+  wording.standing(@played.subject, @played.after) != wording.standing(safe.subject, safe.after)
+}
+
+fn message_of(event: Event) -> Message? {
+  match event.what {
+    :delivered(message, _) | :dropped(message) | :duplicated(message) => message
+    :timed_out(_) | :crashed | :restarted => none
+  }
+}
