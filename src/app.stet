@@ -3,10 +3,11 @@ import ./cluster { Move }
 import ./history { History }
 import ./lessons { Lesson }
 import ./notebook { Notebook }
+import ./safe_replay { SafeReplay }
 import ./server { Name }
 import ./wording
 
-pub type Page = board | branches | findings | lessons | help
+pub type Page = board | branches | findings | replay | lessons | help
 
 pub data App {
   notebook: Notebook,
@@ -14,6 +15,7 @@ pub data App {
   server: Name = :s1,
   message: Size = 0,   // The selected position among the messages in flight.
   compared: Size = 0,  // The branch that the current one is set beside.
+  replayed: Size = 1,  // The step that's selected in the replay.
   next_hint: Size = 0,
   notice: Text = "",  // This is shown until the next key.
   has_unsaved_moves: Bool = false,
@@ -113,4 +115,21 @@ pub fn App.go_to_compared(edit self) {
 pub fn App.go_to_fork(edit self) {
   @go_to_step(history.shared_steps(@history().moves(), @history().branches[@compared]))
   @page = :board
+}
+
+// A replay opens where the safeguard first acts, or else at its end.
+pub fn App.toggle_replay(edit self) {
+  was_open = @page is :replay
+  @page = :board
+  if was_open { return }
+
+  if @notebook.lesson.missing is none {
+    @notice = "There's nothing to replay, since this lesson already has every safeguard."
+  } else if @history().moves().is_empty() {
+    @notice = "There's nothing to replay, since this branch has no moves yet."
+  } else {
+    replay = SafeReplay.of(@history())
+    @replayed = replay.difference_after(0) else replay.steps.size
+    @page = :replay
+  }
 }

@@ -83,24 +83,7 @@ fn side_by_side(tried: History, other: Size, columns: Size) {
       run("Branch {tried.branch + 1} (yours) ends with", styles.accent),
       run("Branch {other + 1} ends with", styles.accent),
     )
-    pair(
-      findings.headline(checker.verdict(left.state)),
-      findings.headline(checker.verdict(right.state)),
-    )
-    for name in Name.all {
-      a = wording.standing(name, left.state.server(name))
-      b = wording.standing(name, right.state.server(name))
-      if max(a.size, b.size) <= (columns - between_sides) / 2 {
-        contrast(a, b, a != b)
-      } else {
-        // The counted votes stay together, on a line of their own.
-        contrast(a.replace(", has", ",\nhas"), b.replace(", has", ",\nhas"), a != b)
-      }
-    }
-
-    (a, b) = (traffic(left.state), traffic(right.state))
-    contrast(traffic_summary(a, b), traffic_summary(b, a), a != b)
-
+    clusters(left.state, right.state, columns)
     ui.separator()
     if other == tried.branch {
       return ui.label("That's the branch you're on. Pick another with ↑↓.")
@@ -131,7 +114,25 @@ fn side_by_side(tried: History, other: Size, columns: Size) {
   })
 }
 
-fn pair(left: Run, right: Run, between: Str = " ") {
+// Sets two clusters side by side: their verdicts, their servers and their messages in flight.
+pub fn clusters(left: Cluster, right: Cluster, columns: Size) {
+  pair(findings.headline(checker.verdict(left)), findings.headline(checker.verdict(right)))
+  for name in Name.all {
+    a = wording.standing(name, left.server(name))
+    b = wording.standing(name, right.server(name))
+    if max(a.size, b.size) <= (columns - between_sides) / 2 {
+      contrast(a, b, a != b)
+    } else {
+      // The counted votes stay together, on a line of their own.
+      contrast(a.replace(", has", ",\nhas"), b.replace(", has", ",\nhas"), a != b)
+    }
+  }
+
+  (a, b) = (traffic(left), traffic(right))
+  contrast(traffic_summary(a, b), traffic_summary(b, a), a != b)
+}
+
+pub fn pair(left: Run, right: Run, between: Str = " ") {
   ui.row(gap: 1, () => {
     ui.text(left.text, style: left.style, width: :fill)
     ui.label(between, style: left.style)
@@ -139,7 +140,7 @@ fn pair(left: Run, right: Run, between: Str = " ") {
   })
 }
 
-fn contrast(left: Str, right: Str, differs: Bool) {
+pub fn contrast(left: Str, right: Str, differs: Bool) {
   style = if differs { Style { color: :yellow } } else { styles.muted }
   pair(run(left, style), run(right, style), if differs { "≠" } else { "=" })
 }

@@ -66,6 +66,15 @@ pub fn SafeReplay.state_after(self, step: Size) -> Cluster {
   history.replay(none, @moves_through(step)).state
 }
 
+// The first step after this one that's marked "≠". Pass 0 for the first of all.
+pub fn SafeReplay.difference_after(self, step: Size) -> Size? {
+  step + 1 + try @steps[step..].find_where(later => later.differs())
+}
+
+pub fn SafeReplay.difference_before(self, step: Size) -> Size? {
+  1 + try @steps[..step - 1].find_last_where(earlier => earlier.differs())
+}
+
 // Whether the step is marked "≠".
 pub fn Step.differs(self) -> Bool {
   safe = @safe else return true

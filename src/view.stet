@@ -6,6 +6,7 @@ import ./compare
 import ./findings
 import ./help
 import ./menu
+import ./replay_page
 import ./styles
 
 const min_columns = 80
@@ -67,6 +68,7 @@ fn page(edit app: App) {
     :board => board.show(edit app)
     :branches => compare.show(edit app)
     :findings => findings.page(edit app)
+    :replay => replay_page.show(edit app)
     :lessons => menu.show(edit app)
     :help => help.show()
   }
@@ -74,6 +76,7 @@ fn page(edit app: App) {
   if ui.is_pressed(:escape) { app.page = :board }
   if ui.is_pressed(:char('b')) { app.toggle_branches() }
   if ui.is_pressed(:char('w')) { app.toggle(:findings) }
+  if ui.is_pressed(:char('r')) { app.toggle_replay() }
   if ui.is_pressed(:char('l')) { app.toggle(:lessons) }
   if ui.is_pressed(:char('?')) { app.toggle(:help) }
 }

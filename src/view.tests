@@ -119,7 +119,7 @@ test "a save that fails says so in a terminal that's too small" {
 
 test "on any page and at any size, a save either happens or says why it didn't" {
   var student = Student.new()
-  _ = student.press("t{each("", "b", "w", "l", "?")}")
+  _ = student.press("t{each("", "b", "w", "l", "?", "l{down}\rtr")}")
   student.session.resize(each((80, 24), (200, 60), (79, 24), (80, 23), (40, 3)))
   is_full = each(true, false)
   if is_full { Fs.free_bytes = 0 }
@@ -209,7 +209,7 @@ test "however long the numbers are, nothing on a page is cut short or runs toget
   )
   var student = late_in_a_session(lesson, each(1, 99, 999, 9999), script)
   limit = max(student.app.history().step, 302)
-  for keys in ["", "w", "b", down] {
+  for keys in ["", "w", "b", down, "r", end, up] {
     screen = student.press(keys)
     expect not screen.contains("…")
     for word in screen.char_list()

@@ -1,0 +1,72 @@
+// The page that sets the current branch beside its replay with every safeguard: all of their steps,
+// and the moment just after the selected one.
+import extra/term_ui as ui
+import ./app { App }
+import ./compare
+import ./history
+import ./lessons
+import ./safe_replay { SafeReplay, Step }
+import ./styles { run }
+import ./wording
+
+pub fn show(edit app: App) {
+  replay = SafeReplay.of(app.history())
+  heading(app, replay)
+  compare.pair(run("  As you played", styles.accent), run("With the safeguard", styles.accent))
+  app.replayed = 1 + ui.list("replayed steps", replay.steps.size, app.replayed - 1, at => {
+    step_row(at + 1, replay.steps[at], at + 1 == app.replayed)
+  })
+
+  ui.separator()
+  ui.with_size(height: :fit, (columns, _) => moment(app, replay, columns))
+  styles.key_row([
+    ("↑↓", "step"),
+    ("Home End", "first, last"),
+    ("←→", "difference"),
+    ("Esc", "back"),
+  ])
+  if ui.is_pressed(:left) and replay.difference_before(app.replayed) is some(step) {
+    app.replayed = step
+  }
+
+  if ui.is_pressed(:right) and replay.difference_after(app.replayed) is some(step) {
+    app.replayed = step
+  }
+}
+
+fn heading(app: App, replay: SafeReplay) {
+  lesson = app.notebook.lesson
+  safeguard = lesson.missing else panic("only a lesson that lacks a safeguard is replayed")
+  ui.text(
+    "Lesson {Int(lesson) + 1}, branch {app.history().branch + 1}, with the safeguard put back: {lessons.rule(safeguard)}",
+    style: styles.strong,
+  )
+  match replay.difference_after(0) {
+    some(step) => ui.label("The safeguard first acts at step {step}.")
+    none => ui.label("The safeguard changes nothing here.")
+  }
+}
+
+fn step_row(number: Int, step: Step, is_selected: Bool) {
+  safe = if step.safe is some(event) { wording.summary(event) } else { "skipped" }
+  compare.contrast(
+    "{if is_selected { "▶" } else { " " }} {number}. {wording.summary(step.played)}",
+    "{number}. {safe}",
+    step.differs(),
+  )
+}
+
+fn moment(app: App, replay: SafeReplay, columns: Size) {
+  step = app.replayed
+  played = history.replay(app.history().missing, app.history().moves()[..step]).state
+  compare.clusters(played, replay.state_after(step), columns)
+
+  told = match replay.steps[step - 1].safe {
+    some(event) => wording.narration(event)
+    none => "That message was never sent, so the step is skipped."
+  }
+
+  ui.column(height: :fixed(2), () => {
+    ui.styled_text([run("Step {step}, with the safeguard: ", styles.strong), run(told)])
+  })
+}

@@ -1,0 +1,229 @@
+import random
+import system { FakeDisk }
+import extra/tui { Color }
+import ./checker
+import ./cluster { Cluster }
+import ./findings
+import ./lessons { Lesson }
+import ./scripts { chosen_move, parse_move }
+import ./server { Name }
+import ./student { Student, down, end, escape, home, left, right, up }
+
+with Fs, Disk, FileInfo, FileControl = FakeDisk.new()
+
+fn after_playing(lesson: Lesson, script: Str) -> Student {
+  var student = Student.new(lesson)
+  _ = student.play(script)
+  student
+}
+
+fn with_a_forgotten_vote() -> Student {
+  after_playing(:forgotten_vote, "t1 t5 r12 r13 v21 v31 c3 u3 r53 r54 v35 v45")
+}
+
+fn selected_row(screen: Str) -> Text {
+  screen.lines().first_where(row => row.starts_with("▶ ")) else panic("no step is selected")
+}
+
+fn selected_step(screen: Str) -> Int {
+  selected_row(screen).trim_prefix("▶ ").cut('.').0.to_int() else panic("it has no number")
+}
+
+// Goes down the whole list, and returns the steps whose rows have this text.
+fn Student.steps_with(edit self, text: Str) -> List<Int> {
+  var steps = List<Int>(), screen = @press(home)
+  for step in 1..=@app.history().moves().size {
+    if selected_step(screen) != step { panic("step {step} isn't selected") }
+    if selected_row(screen).contains(text) { steps.push(step) }
+    screen = @press(down)
+  }
+
+  steps
+}
+
+// The screen's words, without the breaks between its rows or the gaps between its sides.
+fn prose_of(screen: Str) -> Text { screen.words().list().join(" ") }
+
+test "the page opens where the safeguard first acts, and shows how it stops the attack" {
+  var student = with_a_forgotten_vote()
+  var page = prose_of(student.press("r"))
+  expect page.contains("saving the vote") and page.contains("The safeguard first acts at step 7")
+  expect page.contains("▶ 7. S3 crashes ≠ 7. S3 crashes")
+  expect page.contains("S3 down t1, no vote ≠ S3 down t1, for S1")
+
+  expect selected_step(student.press(right)) == 8
+  page = prose_of(student.press(right))
+  expect page.contains("▶ 9. ")
+    and page.contains("refuses, since it has already voted in this term")
+  page = prose_of(student.press(right))
+  expect page.contains("▶ 11. vote S3→S5 t1 ≠ 11. refusal S3→S5 t1")
+  expect page.contains("S5 gets S3's refusal for term 1.")
+
+  page = prose_of(student.press(down))
+  expect page.contains("▶ 12. ") and page.contains("The safeguard first acts at step 7")
+  expect page.contains("FAILURE: two winners of term 1 OK: no term has two winners")
+  expect student.colors_of("FAILURE") + student.colors_of("OK:") == [Color.red, :green]
+  expect page.contains("12 in flight, 4 only here ≠ 8 in flight")
+  expect page.contains("≠ S5 candidate t1, for S5, has S4 S5")
+
+  expect student.steps_with("≠") == [7, 8, 9, 11, 12]
+  expect student.steps_with("=") == [1, 2, 3, 4, 5, 6, 10]
+}
+
+test "the keys stop at the ends, and the arrows stay if there's no difference that way" {
+  (keys, step) = each(
+    (left, 7),
+    (up, 6),
+    ("{up}{left}", 6),
+    ("{home}{up}", 1),
+    ("{home}{right}", 7),
+    ("{end}{down}{right}", 12),
+    ("{end}{left}{left}", 9),
+    ("{down.repeat(3)}{left}", 9),
+    ("{end}rr", 7),
+  )
+  var student = with_a_forgotten_vote()
+  expect selected_step(student.press("r{keys}")) == step
+}
+
+test "rewound steps are replayed too, and looking at them changes nothing" {
+  var student = with_a_forgotten_vote()
+  board = student.press("r{escape}s{left.repeat(9)}{down}2")
+  screen = student.press("r")
+  expect selected_step(screen) == 7 and selected_step(student.press(left)) == 7
+  expect selected_step(student.press("{end}txdc[]h")) == 12
+
+  expect student.press(each(escape, "r")) == board
+    and board.contains("branch 1 of 1 · step 3 of 12")
+  _ = student.press("q")
+  expect student.session.has_quit()
+}
+
+test "a skipped step says so, and that its message was never sent" {
+  var student = after_playing(:two_is_enough, "t1 t5 r12 v21 h13 r54 v45")
+  page = prose_of(student.press("r{right}"))
+  expect page.contains("▶ 5. heartbeat S1→S3 t1 ≠ 5. skipped") and page.contains("never sent")
+  expect student.steps_with("≠") == [4, 5, 7] and student.steps_with("skipped") == [5]
+  expect prose_of(student.press(end)).contains("Step 7, with the safeguard: S5 gets S4's vote")
+}
+
+test "a leader's heartbeat becomes a candidate's request" {
+  var student = after_playing(:two_is_enough, "t1 r12 v21 xh12 t1 h12")
+  _ = student.press("r")
+  expect student.steps_with("≠") == [3, 4, 5, 6] and student.steps_with("skipped") == [4]
+  expect prose_of(student.press(end))
+    .contains("S2 gets S1's request for term 2. It enters that term. It votes for S1.")
+  expect student.press(up).contains("S1 times out, runs for term 2")
+}
+
+test "an attack may become a harmless scare" {
+  var student = after_playing(:forgotten_term, "t1 r12 r13 v21 v31 c3 u3 t3 r34 r35 v43 v53")
+  _ = student.press("r")
+  expect student.steps_with("≠") == [6, 7, 8, 9, 10, 11, 12]
+  page = prose_of(student.press(end))
+  expect page.contains("FAILURE: two winners of term 1 Harmless: a stale leader")
+  expect page.contains("so it wins term 2.") and student.colors_of("Harmless") == [Color.magenta]
+}
+
+test "it says when the safeguard changes nothing, until a later move makes it act" {
+  var student = after_playing(:echo, "t1 r12 dv21 v21")
+  screen = student.press("r")
+  expect screen.contains("The safeguard changes nothing here") and selected_step(screen) == 4
+  expect not screen.contains("≠") and selected_step(student.press("{left}{right}")) == 4
+
+  _ = student.press(escape)
+  _ = student.play("v21")
+  page = prose_of(student.press("r"))
+  expect page.contains("The safeguard first acts at step 5") and page.contains("▶ 5. ")
+  expect page.contains("ignores it, since it has already counted S2")
+}
+
+test "from any page, the board says why there's nothing to replay" {
+  (lesson, script, why) = each(
+    (Lesson.echo, "", "this branch has no moves"),
+    (Lesson.warm_up, "", "already has every safeguard"),
+    (Lesson.warm_up, "t1 r12", "already has every safeguard"),
+  )
+  var student = after_playing(lesson, script)
+  screen = student.press("{each("", "b", "w", "l", "?")}r")
+  expect screen.contains("In flight") and screen.contains("nothing to replay")
+  expect screen.contains(why)
+}
+
+test "the other pages lead to the replay and from it, and saving and quitting work there" {
+  var student = with_a_forgotten_vote(), other = with_a_forgotten_vote()
+  key = each("b", "w", "l", "?")
+  expect student.press("r{key}") == other.press(key)
+  expect selected_step(student.press("r")) == 7
+
+  expect student.press("q").contains("aren't saved")
+  expect selected_step(student.press("{end}{right}\rr{escape}")) == 7
+  expect student.press("s").contains("Saved every")
+  _ = student.press("rq")
+  expect student.session.has_quit()
+}
+
+test "another lesson or branch has its own replay" {
+  var student = with_a_forgotten_vote()
+  _ = student.press("r{end}r{home}")
+  _ = student.play("c4")
+  screen = student.press("r")
+  expect screen.contains("Lesson 4, branch 2") and selected_row(screen).contains("1. S4 crashes")
+  expect student.press("l{down}\rtr").contains("recording its own vote")
+}
+
+// Whether the page has these two clusters, each on its own side.
+fn shows_clusters(screen: Str, played: Cluster, safe: Cluster) -> Bool {
+  page = prose_of(screen)
+  headlines = [played, safe].map(state => findings.headline(checker.verdict(state)).text)
+  page.contains(headlines.join(" "))
+    and Name.all.all(name => {
+      (a, b) =
+        (wording.standing(name, played.server(name)), wording.standing(name, safe.server(name)))
+      page.contains("{a} {if a == b { "=" } else { "≠" }} {b} ")
+    })
+    and screen.lines().any(row => {
+      row.starts_with("{played.in_flight.size} in flight")
+        and ["=", "≠"].any(mark => row.contains("{mark} {safe.in_flight.size} in flight"))
+    })
+}
+
+test "in every lesson, each step shows that moment of my branch beside that of the replay" {
+  lesson = each(Lesson.all[1..])
+  var rng = random.new(1)
+  for _ in 0..3 {
+    var student = Student.new(lesson), moments = List<Cluster>()
+    student.session.resize((120, 24))
+    for _ in 0..40 {
+      student.app.play(chosen_move(student.app.history().now(), rng.below(10_000)))
+      moments.push(student.app.history().now())
+    }
+
+    replay = SafeReplay.of(student.app.history())
+    var screen = student.press("r{home}")
+    for at, played in moments {
+      expect shows_clusters(screen, played, replay.state_after(at + 1))
+      expect selected_row(screen).contains("≠") == replay.steps[at].differs()
+      screen = student.press(down)
+    }
+  }
+}
+
+test "the selected step stays in view while the servers' rows grow and shrink" {
+  // Every server ends as a candidate in term 10 that has counted an old vote, which takes two rows.
+  var student = Student.new(:late_mail)
+  asking = "t1 r12 t2 r23 t3 r34 t4 r45 t5 r51"
+  running = "{"t1 ".repeat(5)}{"t2 ".repeat(8)}{"t3 ".repeat(7)}{"t4 ".repeat(6)}{"t5 ".repeat(5)}"
+  for word in "{asking} {running} v21 v32 v43 v54 v15".words() {
+    student.app.play(parse_move(student.app.history().now(), word))
+  }
+
+  last = student.app.history().step
+  _ = student.press("r")
+  expect student.steps_with("≠").size == 5
+  for (keys, step) in [(home, 1), (end, last), (left, last - 1), (home, 1), (right, last - 4)] {
+    screen = student.press(keys)
+    expect selected_step(screen) == step and not screen.contains("…")
+    expect screen.contains("Esc back") and screen.contains("in flight")
+  }
+}
