@@ -224,12 +224,43 @@ pub fn History.play(edit self, move: Move) -> Landing {
     start_is_playable(@missing, @past(), at)
   }
 
+  // The other branches only matter if I leave mine.
+  is_leaving = @step < @moves().size and not is_next
+  alike: List<Size> = if is_leaving {
+    branches_through(@missing, @branches, path)
+  } else {
+    [@branch]
+  }
+
+  @advance(recorded, alike)
+}
+
+// Does what going to the start and playing each of these moves would, without replaying the past
+// for each one. Returns whether that added anything.
+pub fn History.play_from_start(edit self, moves: [Move]) -> Bool {
+  proved require is_playable(@missing, moves)
+
+  var state = Cluster.new(@missing), alike = every_index(@branches), has_added = false
+  @step = 0
+  for move in moves {
+    keep_those_with(edit alike, @branches, state, move)
+    if @advance(state.on_first_copy(move), alike) is not :retraced { has_added = true }
+    _ = redo(edit state, move)
+  }
+
+  has_added
+}
+
+// Takes one step by this move. `alike` has the branches that go through the past and then the move.
+fn History.advance(edit self, move: Move, alike: [Size]) -> Landing {
   var landing = Landing.retraced
   if @step == @moves().size {
-    @branches[@branch].push(recorded)
+    @branches[@branch].push(move)
     landing = :extended
-  } else if not is_next {
-    if find_branch(@missing, @branches, path) is some(known) {
+  } else if not alike.has(@branch) {
+    // An older file may have look-alike branches. Of those, this picks the closest to mine.
+    path = @past() + [move]
+    if alike.min_by(index => -shared_steps(@branches[index], path)) is some(known) {
       @branch = known
     } else {
       @branch = @branches.size
@@ -249,16 +280,18 @@ pub spec fn goes_through(missing: Safeguard?, moves: [Move], path: [Move]) -> Bo
   }
 }
 
-// An older file may have look-alike branches. Of those, this picks the closest to `path`.
-fn find_branch(missing: Safeguard?, branches: [List<Move>], path: [Move]) -> Size? {
+fn branches_through(missing: Safeguard?, branches: [List<Move>], path: [Move]) -> List<Size> {
   proved require is_playable(missing, path)
 
-  claim match result {
-    some(found) => found < branches.size and goes_through(missing, branches[found], path)
-    none => every moves in branches { not goes_through(missing, moves, path) }
+  claim every index in result {
+    index < branches.size and goes_through(missing, branches[index], path)
   }
 
-  var state = Cluster.new(missing), alike = List.filled_by(branches.size, index => Size(index))
+  claim every index, moves in branches {
+    result.has(index) or not goes_through(missing, moves, path)
+  }
+
+  var state = Cluster.new(missing), alike = every_index(branches)
   for at, move in path {
     invariant is_outcome(state, missing, path[..at]) and state.step == at
     invariant every index in alike {
@@ -270,13 +303,21 @@ fn find_branch(missing: Safeguard?, branches: [List<Move>], path: [Move]) -> Siz
     }
 
     proof start_is_playable(missing, path, at + 1)
-    alike.retain(
-      index => at < branches[index].size and state.is_same_move(move, branches[index][at])
-    )
+    keep_those_with(edit alike, branches, state, move)
     _ = redo(edit state, move)
   }
 
-  alike.min_by(index => -shared_steps(branches[index], path))
+  alike
+}
+
+fn every_index(branches: [List<Move>]) -> List<Size> {
+  List.filled_by(branches.size, index => Size(index))
+}
+
+// Of some branches that lead to `state`, keeps those that go on by this move.
+fn keep_those_with(edit alike: List<Size>, branches: [List<Move>], state: Cluster, move: Move) {
+  at = state.step
+  alike.retain(index => at < branches[index].size and state.is_same_move(move, branches[index][at]))
 }
 
 // Adds whatever `other` has that this doesn't, and stays at the same moment.

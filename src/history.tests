@@ -117,6 +117,43 @@ test "of two look-alike branches that have a move, it follows the one with my ve
   expect history.run("c3") == [:retraced] and history.branch == 1
 }
 
+fn played_by_hand(before: History, moves: [Move]) -> History {
+  var after = copy before
+  after.go_to(after.branch, 0)
+  for move in moves { _ = after.play(move) }
+  after
+}
+
+test "playing moves from the start follows, lengthens or starts a branch" {
+  (script, branch, count, has_added) = each(
+    ("", 1, 2, false),
+    ("t1", 1, 2, false),
+    ("t1 r12", 0, 2, false),
+    ("t1 r12 r13 r14", 0, 2, true),
+    ("t1 r12 c1 c2", 2, 3, true),
+    ("t2", 2, 3, true),
+  )
+  var history = recorded("t1 r12 r13")
+  history.go_to(0, 1)
+  _ = history.run("t2 t3")
+  expect history.play_from_start(recorded(script).moves()) == has_added
+  expect (history.branch, history.branches.size) == (branch, count)
+  expect history.now() == played(script)
+}
+
+test "playing moves from the start is just like making them by hand, even among look-alikes" {
+  var rng = random.new(each(0..30)), before = with_look_alikes(edit rng)
+  for moves in before.branches + with_look_alikes(edit rng).branches {
+    for branch in 0..before.branches.size {
+      before.go_to(branch, rng.below(before.branches[branch].size + 1))
+      var after = copy before
+      has_added = after.play_from_start(moves)
+      expect after == played_by_hand(before, moves)
+      expect has_added == (after.branches != before.branches)
+    }
+  }
+}
+
 test "a branch's origin is the earliest branch that it shares the most with" {
   var history = recorded("t1 t2 t3 t4")
   for (branch, step, script) in [(0, 1, "c1 c2 c3"), (1, 3, "c4"), (2, 1, "c5")] {
