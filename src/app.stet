@@ -85,8 +85,11 @@ pub fn App.turn_branch(edit self, by: Int) {
 // Also selects whatever the next move acted on, so that it's easy to treat it differently.
 pub fn App.go_to(edit self, branch: Size, step: Size) {
   @notebook.go_to(branch, step)
-  next = @history().moves().get(step) else return
-  match next {
+  if @history().moves().get(step) is some(next) { @select(next) }
+}
+
+fn App.select(edit self, move: Move) {
+  match move {
     :deliver(at) | :drop(at) | :duplicate(at) => @message = at
     :time_out(name) | :crash(name) | :restart(name) => @server = name
   }
@@ -132,4 +135,19 @@ pub fn App.toggle_replay(edit self) {
     @replayed = replay.difference_after(0) else replay.steps.size
     @page = :replay
   }
+}
+
+// Makes the replay's moves in the first lesson, up to and including the selected step.
+pub fn App.play_on(edit self) {
+  source = "lesson {Int(@notebook.lesson) + 1}, branch {@history().branch + 1}"
+  replay = SafeReplay.of(@history())
+  moves = replay.moves_through(@replayed)
+  skipped = @replayed - moves.size
+
+  @open_lesson(:warm_up)
+  if @notebook.play_from_start(moves) { @has_unsaved_moves = true }
+  for move in moves { @select(move) }
+
+  @page = :board
+  @notice = "These moves came from {source}, with {skipped.with_noun("step", "steps")} skipped."
 }

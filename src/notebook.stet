@@ -45,6 +45,14 @@ pub fn Notebook.play(edit self, move: Move) -> Landing {
   @histories[Int(@lesson)].play(move)
 }
 
+pub fn Notebook.play_from_start(edit self, moves: [Move]) -> Bool {
+  proved require history.is_playable(@lesson.missing, moves)
+
+  claim keeps_other_lessons(old self, self)
+
+  @histories[Int(@lesson)].play_from_start(moves)
+}
+
 pub fn Notebook.go_to(edit self, branch: Size, step: Size) {
   claim keeps_other_lessons(old self, self)
 

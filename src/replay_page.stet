@@ -23,8 +23,10 @@ pub fn show(edit app: App) {
     ("↑↓", "step"),
     ("Home End", "first, last"),
     ("←→", "difference"),
+    ("Enter", "play on"),
     ("Esc", "back"),
   ])
+  if ui.is_pressed(:enter) { app.play_on() }
   if ui.is_pressed(:left) and replay.difference_before(app.replayed) is some(step) {
     app.replayed = step
   }

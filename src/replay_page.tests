@@ -5,7 +5,7 @@ import ./checker
 import ./cluster { Cluster }
 import ./findings
 import ./lessons { Lesson }
-import ./scripts { chosen_move, parse_move }
+import ./scripts { chosen_move, parse_move, played, recorded }
 import ./server { Name }
 import ./student { Student, down, end, escape, home, left, right, up }
 
@@ -123,6 +123,10 @@ test "an attack may become a harmless scare" {
   page = prose_of(student.press(end))
   expect page.contains("FAILURE: two winners of term 1 Harmless: a stale leader")
   expect page.contains("so it wins term 2.") and student.colors_of("Harmless") == [Color.magenta]
+
+  board = student.press("\r")
+  expect board.contains("Lesson 1:") and board.contains("step 12 of 12")
+  expect board.contains("✓ Lesson won!") and student.press("l").count("✓ won") == 2
 }
 
 test "it says when the safeguard changes nothing, until a later move makes it act" {
@@ -173,17 +177,17 @@ test "another lesson or branch has its own replay" {
 }
 
 // Whether the page has these two clusters, each on its own side.
-fn shows_clusters(screen: Str, played: Cluster, safe: Cluster) -> Bool {
+fn shows_clusters(screen: Str, mine: Cluster, safe: Cluster) -> Bool {
   page = prose_of(screen)
-  headlines = [played, safe].map(state => findings.headline(checker.verdict(state)).text)
+  headlines = [mine, safe].map(state => findings.headline(checker.verdict(state)).text)
   page.contains(headlines.join(" "))
     and Name.all.all(name => {
       (a, b) =
-        (wording.standing(name, played.server(name)), wording.standing(name, safe.server(name)))
+        (wording.standing(name, mine.server(name)), wording.standing(name, safe.server(name)))
       page.contains("{a} {if a == b { "=" } else { "≠" }} {b} ")
     })
     and screen.lines().any(row => {
-      row.starts_with("{played.in_flight.size} in flight")
+      row.starts_with("{mine.in_flight.size} in flight")
         and ["=", "≠"].any(mark => row.contains("{mark} {safe.in_flight.size} in flight"))
     })
 }
@@ -201,8 +205,8 @@ test "in every lesson, each step shows that moment of my branch beside that of t
 
     replay = SafeReplay.of(student.app.history())
     var screen = student.press("r{home}")
-    for at, played in moments {
-      expect shows_clusters(screen, played, replay.state_after(at + 1))
+    for at, mine in moments {
+      expect shows_clusters(screen, mine, replay.state_after(at + 1))
       expect selected_row(screen).contains("≠") == replay.steps[at].differs()
       screen = student.press(down)
     }
@@ -225,5 +229,78 @@ test "the selected step stays in view while the servers' rows grow and shrink" {
     screen = student.press(keys)
     expect selected_step(screen) == step and not screen.contains("…")
     expect screen.contains("Esc back") and screen.contains("in flight")
+  }
+}
+
+const with_a_skip = "t1 t5 r12 v21 h13 r54 v45"
+
+test "Enter plays on in the first lesson, without the skipped step" {
+  var student = after_playing(:two_is_enough, with_a_skip)
+  board = student.press("r{end}\r")
+  expect board.contains("Lesson 1:") and board.contains("branch 1 of 1 · step 6 of 6")
+  expect board.contains("from lesson 3, branch 1, with 1 step skipped.")
+  expect board.count("│candidate") == 2 and board.contains("In flight: 6")
+  expect board.contains("has S1 S2 ") and board.contains("has S5 S4 ")
+  expect student.app.history().now() == played("t1 t5 r12 v21 r54 v45")
+  expect student.app.history().now().server(:s3).term == 0
+
+  before = student.press("l{down}{down}\r")
+  expect before.contains("step 7 of 7") and before.contains("✓ Lesson won!")
+}
+
+test "playing on starts a branch beside my own, and follows it the next time" {
+  var student = after_playing(:warm_up, "t2")
+  _ = student.press("l{down}{down}\r")
+  _ = student.play(with_a_skip)
+  expect student.press("sr{end}\r").contains("branch 2 of 2 · step 6 of 6")
+  expect student.app.history().branches[0] == recorded("t2").moves()
+  expect student.press("q").contains("aren't saved")
+
+  board = student.press("{escape}sl{down}{down}\rr\r")
+  expect board.contains("branch 2 of 2 · step 4 of 6") and board.contains("0 steps skipped")
+  _ = student.press("q")
+  expect student.session.has_quit()
+}
+
+test "playing on from a skipped step counts it, and names the branch that was replayed" {
+  var student = after_playing(:two_is_enough, "c4")
+  _ = student.press(home)
+  _ = student.play(with_a_skip)
+  board = student.press("r{right}\r")
+  expect board.contains("step 4 of 4") and board.contains("lesson 3, branch 2, with 1 step skipped")
+}
+
+test "playing on with nothing new still leaves earlier moves to be saved" {
+  var student = after_playing(:echo, "t1")
+  _ = student.press("r\rsl{down.repeat(5)}\rt")
+  expect student.press("r{home}\r").contains("branch 1 of 1 · step 1 of 1")
+  expect student.press("q").contains("aren't saved")
+}
+
+test "in every lesson, playing on is just like making the replay's moves by hand in the first" {
+  lesson = each(Lesson.all[1..])
+  var rng = random.new(1), student = Student.new()
+  for _ in 0..12 {
+    // A rewind makes replays that share their start, so the first lesson gets forks to follow.
+    student.app.open_lesson(lesson)
+    student.app.go_to_step(rng.below(student.app.history().moves().size + 1))
+    for _ in 0..1 + rng.below(20) {
+      student.app.play(chosen_move(student.app.history().now(), rng.below(10_000)))
+    }
+
+    student.app.has_unsaved_moves = false
+    replay = SafeReplay.of(student.app.history())
+    step = 1 + rng.below(replay.steps.size)
+    var by_hand = Student { ..Student.new(), app: student.app }
+    _ = by_hand.press("l{home}\r{home}")
+    for move in replay.moves_through(step) { _ = by_hand.make(move) }
+
+    board = student.press("r{home}{down.repeat(step - 1)}\r")
+    skipped = replay.steps[..step].count(it => it.safe is none)
+    expect board.contains("with {skipped} step")
+    expect student.app.notebook == by_hand.app.notebook
+    expect student.app.has_unsaved_moves == by_hand.app.has_unsaved_moves
+    expect student.app.history().now() == replay.state_after(step)
+    expect board.lines()[..7] == by_hand.press("").lines()[..7]
   }
 }

@@ -2,6 +2,7 @@
 import extra/term_ui as ui
 import extra/tui { Color, Frame }
 import ./app { App }
+import ./cluster { Move }
 import ./lessons { Lesson }
 import ./notebook { Notebook }
 import ./scripts { parse_move }
@@ -43,17 +44,18 @@ pub fn Student.colors_of(edit self, text: Str) -> List<Color> {
 
 // Plays a script of moves by the keys that a student would use, and returns the screen.
 pub fn Student.play(edit self, script: Str) -> Text {
-  for word in script.words() {
-    _ = match parse_move(@app.history().now(), word) {
-      :deliver(at) => @press("{@keys_to_select(at)}\r")
-      :drop(at) => @press("{@keys_to_select(at)}x")
-      :duplicate(at) => @press("{@keys_to_select(at)}d")
-      :time_out(name) => @press("{Int(name) + 1}t")
-      :crash(name) | :restart(name) => @press("{Int(name) + 1}c")
-    }
-  }
-
+  for word in script.words() { _ = @make(parse_move(@app.history().now(), word)) }
   @press("")
+}
+
+pub fn Student.make(edit self, move: Move) -> Text {
+  match move {
+    :deliver(at) => @press("{@keys_to_select(at)}\r")
+    :drop(at) => @press("{@keys_to_select(at)}x")
+    :duplicate(at) => @press("{@keys_to_select(at)}d")
+    :time_out(name) => @press("{Int(name) + 1}t")
+    :crash(name) | :restart(name) => @press("{Int(name) + 1}c")
+  }
 }
 
 fn Student.keys_to_select(self, at: Size) -> Text {

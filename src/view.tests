@@ -67,6 +67,7 @@ const working_keys: List<Text> = [
   "b",
   "f",
   "w",
+  "r",
   "l",
   "h",
   "?",
