@@ -5,7 +5,7 @@ import ./checker
 import ./cluster { Cluster, Event }
 import ./findings
 import ./history
-import ./lessons
+import ./lessons { Lesson }
 import ./server { Message, Name }
 import ./styles { run }
 import ./timeline
@@ -34,17 +34,23 @@ pub fn show(edit app: App) {
     ("t", "timeout"),
     ("c", "crash"),
   ])
-  styles.key_row([
-    ("←→", "rewind"),
-    ("b", "branches"),
-    ("w", "why"),
+  other_keys(app.notebook.lesson)
+  handle_keys(edit app)
+}
+
+// With the replay, these take exactly 80 columns, and only if "lessons" loses a letter.
+fn other_keys(lesson: Lesson) {
+  has_replay = lesson.missing is not none
+  var keys: List<(Str, Str)> = [("←→", "rewind"), ("b", "branches"), ("w", "why")]
+  if has_replay { keys.push(("r", "replay")) }
+  keys.extend([
     ("h", "hint"),
-    ("l", "lessons"),
+    ("l", if has_replay { "lesson" } else { "lessons" }),
     ("s", "save"),
     ("?", "help"),
     ("q", "quit"),
   ])
-  handle_keys(edit app)
+  styles.key_row(keys)
 }
 
 fn handle_keys(edit app: App) {
@@ -87,7 +93,11 @@ fn heading(app: App, state: Cluster) {
   })
 
   if lesson.is_met_by(state) {
-    ui.label("✓ Lesson won! Press w to see why, or l to choose another.", style: styles.good)
+    replay = if lesson.missing is none { "" } else { " r for a safe replay," }
+    ui.label(
+      "✓ Lesson won! Press w to see why,{replay} or l to choose another.",
+      style: styles.good,
+    )
   } else {
     ui.label(lessons.challenge(lesson))
   }

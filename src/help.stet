@@ -17,6 +17,7 @@ const keys: List<(Text, Text)> = [
   ("[ ]", "previous or next branch"),
   ("b", "compare branches"),
   ("w", "why the checker says so"),
+  ("r", "replay with the safeguard"),
   ("h", "a hint, and then another"),
   ("l", "choose a lesson"),
   ("s", "save all lessons"),

@@ -1,5 +1,6 @@
 import ./findings
 import ./scripts { played, recorded }
+import ./student { Student, end }
 
 // Each of these does what the lesson's last hint says.
 table solution(lesson: Lesson) -> Str {
@@ -28,6 +29,28 @@ test "each challenge asks for what the checker reports when the lesson is won, i
   for finding in ["a stale leader", "two winners"] {
     expect challenge(lesson).contains(finding) == won.text.contains(finding)
   }
+}
+
+test "a lesson that lacks a safeguard offers the replay among its keys, and when it's won" {
+  lesson = each(Lesson.all)
+  var student = Student.new(lesson)
+  keys = copy student.press("").lines()[23]
+  expect keys.contains("r replay") == (lesson is not :warm_up) and keys.ends_with("q quit")
+
+  screen = student.play(solution(lesson))
+  won = screen.lines()[1]
+  expect won.starts_with("✓ Lesson won!") and not screen.contains("…")
+  expect won.contains("r for a safe replay") == (lesson is not :warm_up)
+}
+
+test "each lesson's replay names its safeguard, and shows it stopping the last hint's attack" {
+  lesson = each(Lesson.all[1..])
+  var student = Student.new(lesson)
+  _ = student.play(solution(lesson))
+  screen = student.press("r{end}")
+  expect screen.contains(rule(lesson.missing else panic("it lacks one")))
+  expect screen.contains("The safeguard first acts at step") and not screen.contains("…")
+  expect screen.count("FAILURE") == 1 and screen.contains("\nFAILURE")
 }
 
 test "each safeguard has one lesson" {

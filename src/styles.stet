@@ -30,8 +30,11 @@ pub fn run(text: Str, style: Style = Style {}) -> Run { Run { text, style } }
 
 // One row that says what some keys do.
 pub fn key_row(keys: [(Str, Str)]) {
-  ui.styled_text(
-    keys.flat_map(((key, action)) => [run(key, accent), run(" {action}  ", muted)]),
-    wraps: false,
-  )
+  var runs = List<Run>()
+  for at, (key, action) in keys {
+    gap = if at + 1 < keys.size { "  " } else { "" }
+    runs.extend([run(key, accent), run(" {action}{gap}", muted)])
+  }
+
+  ui.styled_text(runs, wraps: false)
 }

@@ -13,6 +13,8 @@ test "help fits on the screen, and closes by Esc or its own key" {
   var student = Student.new()
   screen = student.press("?")
   expect screen.contains("crash or restart it") and not screen.contains("…")
+  expect screen.contains("r         replay with the safeguard")
+    and screen.contains("q         quit")
   expect student.press(each(escape, "?")).contains("In flight")
 }
 
