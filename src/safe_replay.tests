@@ -52,6 +52,13 @@ test "a rewind makes no difference, and it's the current branch that's replayed"
   expect SafeReplay.of(tried).moves == [:time_out(:s1), :crash(:s3)]
 }
 
+test "after thousands of timeouts that differ, drops of their requests don't" {
+  moves =
+    List.filled(5000, Move.time_out(:s2)) + List.filled_by(5000, done => Move.drop(19_999 - done))
+  replay = SafeReplay.of(History.restore(:own_vote, [moves], 0, 0) else panic("those are allowed"))
+  expect replay.marked() == List.filled_by(5000, at => at + 1) and replay.moves == moves
+}
+
 // What a plain replay has after each step.
 data Expected { state: Cluster, event: Event?, differs: Bool }
 
