@@ -122,6 +122,8 @@ pub fn App.go_to_fork(edit self) {
 
 // A replay opens where the safeguard first acts, or else at its end.
 pub fn App.toggle_replay(edit self) {
+  claim self == App { ..old self, page: @page, notice: @notice, replayed: @replayed }
+
   was_open = @page is :replay
   @page = :board
   if was_open { return }
@@ -139,6 +141,22 @@ pub fn App.toggle_replay(edit self) {
 
 // Makes the replay's moves in the first lesson, up to and including the selected step.
 pub fn App.play_on(edit self) {
+  // The student gets the very cluster that the replay showed.
+  claim @notebook.lesson is :warm_up
+  claim if SafeReplay.of((old self).history()) returns shown {
+    if shown.moves_through(old @replayed) returns moves {
+      history.outcome(none, @history().past()) == history.outcome(none, moves)
+    }
+  }
+
+  // It only ever adds, and only to the first lesson.
+  spec before = (old @notebook).history_of(:warm_up).branches
+  claim history.are_kept(before, @history().branches)
+  claim @has_unsaved_moves == (old @has_unsaved_moves or @history().branches != before)
+  claim every other: Lesson {
+    other is :warm_up or @notebook.history_of(other) == (old @notebook).history_of(other)
+  }
+
   source = "lesson {Int(@notebook.lesson) + 1}, branch {@history().branch + 1}"
   replay = SafeReplay.of(@history())
   moves = replay.moves_through(@replayed)

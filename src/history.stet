@@ -115,6 +115,16 @@ pub fn History.now(self) -> Cluster {
   replay(@missing, @past()).state
 }
 
+// The cluster at any step of the current branch, even one that has been rewound.
+pub fn History.state_after(self, step: Size) -> Cluster {
+  require step <= @moves().size
+
+  claim is_outcome(result, @missing, @moves()[..step])
+
+  proof start_is_playable(@missing, @moves(), step)
+  replay(@missing, @moves()[..step]).state
+}
+
 pub fn replay(missing: Safeguard?, moves: [Move]) -> Replay {
   proved require is_playable(missing, moves)
 
@@ -224,15 +234,14 @@ pub fn History.play(edit self, move: Move) -> Landing {
     start_is_playable(@missing, @past(), at)
   }
 
-  // The other branches only matter if I leave mine.
-  is_leaving = @step < @moves().size and not is_next
-  alike: List<Size> = if is_leaving {
-    branches_through(@missing, @branches, path)
-  } else {
-    [@branch]
-  }
+  if @step == @moves().size { return @add(recorded) }
 
-  @advance(recorded, alike)
+  // The other branches only matter if I leave mine.
+  alike: List<Size> = if is_next { [@branch] } else { branches_through(@missing, @branches, path) }
+  if alike.is_empty() { return @add(recorded) }
+
+  @follow(recorded, alike)
+  :retraced
 }
 
 // Does what going to the start and playing each of these moves would, without replaying the past
@@ -240,33 +249,87 @@ pub fn History.play(edit self, move: Move) -> Landing {
 pub fn History.play_from_start(edit self, moves: [Move]) -> Bool {
   proved require is_playable(@missing, moves)
 
-  var state = Cluster.new(@missing), alike = every_index(@branches), has_added = false
-  @step = 0
-  for move in moves {
-    keep_those_with(edit alike, @branches, state, move)
-    if @advance(state.on_first_copy(move), alike) is not :retraced { has_added = true }
-    _ = redo(edit state, move)
+  claim @step == moves.size and outcome(@missing, @past()) == outcome(@missing, moves)
+  claim result == (@branches != old @branches)
+  claim are_kept(old @branches, @branches) and @missing == old @missing
+
+  @follow_from_start(moves)
+  known = @step
+  var state = @now()
+  for at in known..moves.size {
+    invariant @step == at and is_outcome(state, @missing, @past()) and state.step == at
+    invariant goes_through(@missing, @moves(), moves[..at])
+    invariant are_kept(old @branches, @branches) and @missing == old @missing
+    invariant (at > known) == (@branches != old @branches)
+
+    proof start_is_playable(@missing, moves, at)
+    proof start_is_playable(@missing, moves, at + 1)
+    proof same_moves_same_cluster(@missing, @past(), moves[..at])
+    recorded = state.on_first_copy(moves[at])
+    _ = redo(edit state, recorded)
+    _ = @add(recorded)
   }
 
-  has_added
+  proof same_moves_same_cluster(@missing, @past(), moves)
+  known < moves.size
 }
 
-// Takes one step by this move. `alike` has the branches that go through the past and then the move.
-fn History.advance(edit self, move: Move, alike: [Size]) -> Landing {
-  var landing = Landing.retraced
-  if @step == @moves().size {
-    @branches[@branch].push(move)
-    landing = :extended
-  } else if not alike.has(@branch) {
+// Goes along these moves until the next would have to be added.
+fn History.follow_from_start(edit self, moves: [Move]) {
+  proved require is_playable(@missing, moves)
+
+  claim @step <= moves.size and goes_through(@missing, @moves(), moves[..@step])
+  claim @branches == old @branches and @missing == old @missing
+
+  var state = Cluster.new(@missing), alike = every_index(@branches)
+  @step = 0
+  for at, move in moves {
+    invariant is_outcome(state, @missing, moves[..at]) and state.step == at and @step == at
+    invariant @branches == old @branches and @missing == old @missing
+    invariant goes_through(@missing, @moves(), moves[..at])
+    invariant every index in alike {
+      index < @branches.size and goes_through(@missing, @branches[index], moves[..at])
+    }
+
+    proof start_is_playable(@missing, moves, at + 1)
+    keep_those_with(edit alike, @branches, state, move)
+    if @step == @moves().size or alike.is_empty() { return }
+
+    @follow(state.on_first_copy(move), alike)
+    _ = redo(edit state, move)
+  }
+}
+
+// Takes a step along one of the branches that have this move next, which is mine if that does.
+fn History.follow(edit self, move: Move, alike: [Size]) {
+  proved require every index in alike { index < @branches.size and @step < @branches[index].size }
+  proved require not alike.is_empty()
+
+  claim alike.has(@branch) and @step == old @step + 1
+  claim if alike.has(old @branch) { @branch == old @branch }
+  claim @branches == old @branches and @missing == old @missing
+
+  if not alike.has(@branch) {
     // An older file may have look-alike branches. Of those, this picks the closest to mine.
     path = @past() + [move]
-    if alike.min_by(index => -shared_steps(@branches[index], path)) is some(known) {
-      @branch = known
-    } else {
-      @branch = @branches.size
-      @branches.push(path)
-      landing = :branched
-    }
+    closest = alike.min_by(index => -shared_steps(@branches[index], path))
+    @branch = closest else panic("there's a branch to follow")
+  }
+
+  @step += 1
+}
+
+// Takes a step by a new move, which lengthens the branch if I'm at its end, or else starts one.
+fn History.add(edit self, move: Move) -> Landing {
+  proved require is_playable(@missing, @past() + [move])
+
+  var landing = Landing.extended
+  if @step == @moves().size {
+    @branches[@branch].push(move)
+  } else {
+    @branches.push(@past() + [move])
+    @branch = @branches.size - 1
+    landing = :branched
   }
 
   @step += 1

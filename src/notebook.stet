@@ -49,6 +49,9 @@ pub fn Notebook.play_from_start(edit self, moves: [Move]) -> Bool {
   proved require history.is_playable(@lesson.missing, moves)
 
   claim keeps_other_lessons(old self, self)
+  claim result == (@current().branches != (old self).current().branches)
+  claim history.outcome(@lesson.missing, @current().past())
+    == history.outcome(@lesson.missing, moves)
 
   @histories[Int(@lesson)].play_from_start(moves)
 }

@@ -3,7 +3,6 @@
 import extra/term_ui as ui
 import ./app { App }
 import ./compare
-import ./history
 import ./lessons
 import ./safe_replay { SafeReplay, Step }
 import ./styles { run }
@@ -60,8 +59,7 @@ fn step_row(number: Int, step: Step, is_selected: Bool) {
 
 fn moment(app: App, replay: SafeReplay, columns: Size) {
   step = app.replayed
-  played = history.replay(app.history().missing, app.history().moves()[..step]).state
-  compare.clusters(played, replay.state_after(step), columns)
+  compare.clusters(app.history().state_after(step), replay.state_after(step), columns)
 
   told = match replay.steps[step - 1].safe {
     some(event) => wording.narration(event)

@@ -2,9 +2,10 @@
 //
 // Steps have the branch's numbers, from 1. The safe cluster doesn't count a step that's skipped, so
 // its own numbers, such as a message's `sent_at`, may be lower.
+import ./checker
 import ./cluster { Cluster, Event, Move }
 import ./history { History }
-import ./server { Message }
+import ./server { Message, Name }
 import ./wording
 
 pub data Step {
@@ -22,9 +23,21 @@ pub type SafeReplay {
 
 // Replays the whole of the current branch, including any moves that have been rewound.
 pub fn SafeReplay.of(tried: History) -> SafeReplay {
+  claim result.steps.size == tried.moves().size
+
   var played = Cluster.new(tried.missing), safe = Cluster.new(none)
   var steps = List<Step>(), moves = List<Move>()
-  for move in tried.moves() {
+  for at, move in tried.moves() {
+    invariant history.is_outcome(played, tried.missing, tried.moves()[..at]) and played.step == at
+    invariant history.is_outcome(safe, none, moves) and safe.step == moves.size <= at
+    invariant steps.size == at and every step in steps { step.safe_moves <= moves.size }
+
+    // This is why the safe cluster never refuses a move.
+    invariant every name: Name {
+      (played.server(name).role is :down) == (safe.server(name).role is :down)
+    }
+
+    proof history.start_is_playable(tried.missing, tried.moves(), at + 1)
     event = history.redo(edit played, move)
     var safe_event: Event? = none
     if safe_move(event, steps, safe) is some(same) {
@@ -59,10 +72,17 @@ fn find_counterpart(message: Message, earlier: [Step], safe: Cluster) -> Size? {
 
 // The moves that the safe cluster has made once this step is over.
 pub fn SafeReplay.moves_through(self, step: Size) -> [Move] {
-  @moves[..@steps[step - 1].safe_moves]
+  claim history.is_playable(none, result)
+
+  count = @steps[step - 1].safe_moves
+  proof history.start_is_playable(none, @moves, count)
+  @moves[..count]
 }
 
 pub fn SafeReplay.state_after(self, step: Size) -> Cluster {
+  claim history.is_outcome(result, none, @moves_through(step))
+  claim not checker.has_rivals(result.wins)
+
   history.replay(none, @moves_through(step)).state
 }
 
