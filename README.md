@@ -1,7 +1,7 @@
 # Leader Election Stepper
 Five simulated servers elect a leader by majority vote in numbered terms, and you are the network. Deliver messages in any order, drop them, fire timeouts and crash servers. Then rewind, try something different and compare the branches, while a checker watches for two winners of one term.
 
-The first lesson has every safeguard on. Each of the other eight removes one, and challenges you to break the election.
+The first lesson has every safeguard on. Each of the other eight removes one, and challenges you to break the election. Then you can replay your attack with the safeguard put back, see where it stops you, and try to beat it.
 
     stet build
     tmp/main              # loads and saves stepper.json
@@ -15,13 +15,14 @@ It needs a terminal of at least 80 by 24. To elect your first leader, press Ente
 | `1` to `5`, then `t` or `c` | Pick a server, and fire its timeout, or crash or restart it |
 | ← → Home End | Rewind, or go forward. A different move from the past starts a branch |
 | `[` `]` `b` | Change branch, or compare two side by side |
+| `r` | In lessons 2 to 9, replay your branch with the safeguard put back. There, ↑ ↓ Home End pick a step, ← → jump between the steps that differ, and Enter plays on in lesson 1 |
 | `w` | Ask the checker why, and trace a failure to its votes |
 | `h` `l` `?` | Hints, lessons, and help with the timeline's marks |
 | `s` `q` | Save, and quit |
 | Ctrl-C | Leave at once, without saving or asking |
 
 ## What's proved
-The proofs are about the election, the checker, the histories and the contents of a saved file. They stop short of the screen, the keys and the disk.
+The proofs are about the election, the checker, the histories, the replay and the contents of a saved file. They stop short of the screen, the keys and the disk.
 
 **The election**
 - With every safeguard on, no sequence of moves gives one term two winners. The only moves that are refused are those on a message that isn't there, those that need a server that's down, and restarting one that's up.
@@ -41,6 +42,12 @@ The proofs are about the election, the checker, the histories and the contents o
 - No operation on a history shortens, alters or renumbers a branch. A move adds only to the branch whose end you're at, or starts a new one, and leaves the other lessons alone. If it adds anything, it's marked as unsaved.
 - A move from the past starts a branch exactly if no branch has it, whichever copies of the messages that branch took, and it stays on your branch if that has it. Taking either copy of a message leaves exactly the same history, and just the servers and messages that the move gives. Which messages count as copies is only tested.
 
+**The replay**
+- A replay has a step for each of your branch's, and none of its moves is refused. At every step, its servers, messages and wins are just those that lesson 1 gives for its moves so far, so no term has two winners.
+- The move that's picked for a step does the same thing to the same server, or to a counterpart of the message. None is picked exactly if there's no counterpart. Matching the two sides' step numbers, and marking steps "=" or "≠", are only tested.
+- Opening or closing a replay changes no history, no selection on the board and nothing about what's unsaved. That the page's other keys don't is only tested.
+- Playing on gives lesson 1 just the servers, messages and wins that the replay had at that step. It shortens, alters or renumbers no branch there, leaves the other lessons alone, and marks your work as unsaved exactly if it already was or something was added. That it ends on the same branch as playing by hand would is only tested.
+
 **Saving**
 - The text that a save makes for a new file reads back as exactly your work. For a file that exists, it reads back with every branch of both and no others, and with your lesson and your place in each. A branch may be longer, if the file had more of it.
 - No text is made to replace a file that wouldn't load, and nothing but a save writes a file. Reading that file and putting the text on the disk are only tested.
@@ -50,10 +57,10 @@ The proofs rely on Stet's compiler and on its library's claims, such as those fo
 ## What's only tested
 - That the servers follow Raft's election rules, and that the network holds just what was sent and not yet taken.
 - That each lesson's words describe the safeguard that it removes, that its challenge names the verdict that wins it, and that its last hint wins it.
-- The screens and keys: that the panel, the timeline and the trace mark the votes that the checker blames, that stale leaders are shown, that a rewind shows the earlier moment, that branches are compared rightly, that numbers of up to five digits fit in 80 columns, that a failed save is reported, and that `q` asks about unsaved moves. So are the dimming of rewound steps, and the colours of verdicts, stale leaders and blamed votes on the board, the checker's page and the comparison. Other colours aren't checked.
+- The screens and keys: that the panel, the timeline and the trace mark the votes that the checker blames, that stale leaders are shown, that a rewind shows the earlier moment, that branches are compared rightly, that the replay's page shows the selected step and its two moments, that numbers of up to five digits fit in 80 columns, that a failed save is reported, and that `q` asks about unsaved moves. So are the dimming of rewound steps, and the colours of verdicts, stale leaders and blamed votes on the board, the checker's page and the comparison, and of verdicts in the replay. Other colours aren't checked.
 - Files on the disk, including damaged ones, older ones with look-alike branches, several saves at once and a power cut.
-- Speed, on a branch of 10,000 steps among 300 shorter ones, and with 40,000 messages in flight, of which thousands are taken from either end of the list.
+- Speed, on a branch of 10,000 steps among 300 shorter ones, and with 40,000 messages in flight, of which thousands are taken from either end of the list. Replaying 10,000 steps and playing on from them take under a second a key.
 
 ## What's checked as it runs
 - Every move in a file is played again when the file is loaded, and before it's replaced.
-- A jump to a branch and step checks that they exist, and the screens' indexes have guards.
+- A jump to a branch and step checks that they exist, as a replay does for its selected step, and the screens' indexes have guards.

@@ -20,6 +20,10 @@ pub type SafeReplay {
 }
   claim history.is_playable(none, @moves)
   claim every step in @steps { step.safe_moves <= @moves.size }
+  claim every at, step in @steps { step.safe_moves == count_made(@steps[..=at]) }
+  claim @moves.size == count_made(@steps)
+
+spec fn count_made(steps: [Step]) -> Int { steps.count(step => step.safe is not none) }
 
 // Replays the whole of the current branch, including any moves that have been rewound.
 pub fn SafeReplay.of(tried: History) -> SafeReplay {
@@ -31,6 +35,8 @@ pub fn SafeReplay.of(tried: History) -> SafeReplay {
     invariant history.is_outcome(played, tried.missing, tried.moves()[..at]) and played.step == at
     invariant history.is_outcome(safe, none, moves) and safe.step == moves.size <= at
     invariant steps.size == at and every step in steps { step.safe_moves <= moves.size }
+    invariant every done, step in steps { step.safe_moves == count_made(steps[..=done]) }
+    invariant moves.size == count_made(steps)
 
     // This is why the safe cluster never refuses a move.
     invariant every name: Name {
@@ -53,6 +59,12 @@ pub fn SafeReplay.of(tried: History) -> SafeReplay {
 
 // Returns none if the move was on a message that has no counterpart.
 fn safe_move(played: Event, earlier: [Step], safe: Cluster) -> Move? {
+  claim match result {
+    some(move) => does_the_same(move, played, earlier, safe)
+    none => message_of(played) is some(message)
+      and every other in safe.in_flight { not is_counterpart(other, message, earlier) }
+  }
+
   match played.what {
     :delivered(message, _) => :deliver(try find_counterpart(message, earlier, safe))
     :dropped(message) => :drop(try find_counterpart(message, earlier, safe))
@@ -61,6 +73,27 @@ fn safe_move(played: Event, earlier: [Step], safe: Cluster) -> Move? {
     :crashed => :crash(played.subject)
     :restarted => :restart(played.subject)
   }
+}
+
+spec fn does_the_same(move: Move, played: Event, earlier: [Step], safe: Cluster) -> Bool {
+  match (move, played.what) {
+    (:deliver(at), :delivered(message, _))
+      | (:drop(at), :dropped(message))
+      | (:duplicate(at), :duplicated(message)) =>
+        at < safe.in_flight.size and is_counterpart(safe.in_flight[at], message, earlier)
+    (:time_out(name), :timed_out(_)) | (:crash(name), :crashed) | (:restart(name), :restarted) =>
+      name == played.subject
+    else => false
+  }
+}
+
+// `other` has the same sender and receiver, and the safe cluster sent it at the same step.
+spec fn is_counterpart(other: Message, message: Message, earlier: [Step]) -> Bool {
+  other.from == message.from
+    and other.to == message.to
+    and earlier.get(message.sent_at - 1) is some(sending)
+    and sending.safe is not none
+    and other.sent_at == sending.safe_moves
 }
 
 fn find_counterpart(message: Message, earlier: [Step], safe: Cluster) -> Size? {
