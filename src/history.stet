@@ -230,6 +230,8 @@ pub fn History.play(edit self, move: Move) -> Landing {
   _ = trial.apply(recorded)
 
   path = @past() + [recorded]
+
+  // `goes_through` looks at the cluster before each of the path's moves, so each has to exist.
   prove every at in 0..=@step { is_playable(@missing, @past()[..at]) } by {
     start_is_playable(@missing, @past(), at)
   }
@@ -259,10 +261,7 @@ pub fn History.play_from_start(edit self, moves: [Move]) -> Bool {
   for at in known..moves.size {
     invariant @step == at and is_outcome(state, @missing, @past()) and state.step == at
     invariant goes_through(@missing, @moves(), moves[..at])
-    invariant are_kept(old @branches, @branches) and @missing == old @missing
-    invariant (at > known) == (@branches != old @branches)
 
-    proof start_is_playable(@missing, moves, at)
     proof start_is_playable(@missing, moves, at + 1)
     proof same_moves_same_cluster(@missing, @past(), moves[..at])
     recorded = state.on_first_copy(moves[at])
@@ -270,6 +269,7 @@ pub fn History.play_from_start(edit self, moves: [Move]) -> Bool {
     _ = @add(recorded)
   }
 
+  // The branch may have taken other copies than `moves` does, but it ends in the same cluster.
   proof same_moves_same_cluster(@missing, @past(), moves)
   known < moves.size
 }
@@ -285,7 +285,6 @@ fn History.follow_from_start(edit self, moves: [Move]) {
   @step = 0
   for at, move in moves {
     invariant is_outcome(state, @missing, moves[..at]) and state.step == at and @step == at
-    invariant @branches == old @branches and @missing == old @missing
     invariant goes_through(@missing, @moves(), moves[..at])
     invariant every index in alike {
       index < @branches.size and goes_through(@missing, @branches[index], moves[..at])

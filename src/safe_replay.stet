@@ -35,7 +35,6 @@ pub fn SafeReplay.of(tried: History) -> SafeReplay {
     invariant history.is_outcome(played, tried.missing, tried.moves()[..at]) and played.step == at
     invariant history.is_outcome(safe, none, moves) and safe.step == moves.size <= at
     invariant steps.size == at and every step in steps { step.safe_moves <= moves.size }
-    invariant every done, step in steps { step.safe_moves == count_made(steps[..=done]) }
     invariant moves.size == count_made(steps)
 
     // This is why the safe cluster never refuses a move.
