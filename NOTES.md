@@ -34,7 +34,7 @@ None.
 - A replay's steps keep my branch's numbers, and timeouts, crashes and restarts happen to the same server. A move on a message acts on its counterpart: any copy in flight in the replay with the same sender and receiver, sent at the same step, whatever its kind and term. With no counterpart, the step is skipped and changes nothing. Messages that only the replay sends stay in flight.
 - A replay's step is marked "≠" if it's skipped, if the counterpart has another kind or term, or if the server that it times out, crashes, restarts or delivers to is different afterwards, by rule 8. Any other is marked "=".
 - The replay's page names the safeguard, and says at which step it first acts, which is the first "≠", or that it changes nothing. It opens at that step, or else at the last. It compares the two sides just after the selected step, which is always in view, and tells what happened there with the safeguard, or that the message was never sent.
-- In a replay, ↑ ↓ Home End select a step, and ← → jump to the previous or next "≠", if there is one. Esc or `r` goes back to the board as I left it.
+- In a replay, ↑ ↓ Home End select a step, and ← → jump to the previous or next "≠", if there is one. Esc or `r` goes back to the board as I left it. As after any other page, a long list of messages keeps its selection, and is scrolled afresh to show it.
 - Enter in a replay is the same as opening lesson 1, pressing Home and making the replay's moves by hand, up to and including the selected step, without the skipped ones. A notice names the lesson and branch that they came from, and counts the steps that were skipped up to there. That lesson keeps its branches and my place.
 - A save has every lesson's branches and the place in each. It also keeps any branches that only the file has, as when two copies of the program share it, and those appear at the next start.
 - When two copies of the program share a file, the last to save sets the place in every lesson, even one that it never played.
