@@ -1,7 +1,7 @@
 # Notes
 
 ## Open questions about the spec
-None.
+- Should a leader that gives up keep its vote for itself? The ticket "Let a server give up its term" says that it takes the vote back, but that breaks rule 1: S1 wins term 1 with S2 and S3, gives up, and votes for S5, which wins term 1 too with S4. So a leader keeps that vote, and only a candidate takes it back. It's the same in every lesson, or the others would lack a second safeguard (rule 7).
 
 ## Rules that must always hold
 1. With every safeguard on, nothing I do gives one term two winners.
@@ -16,11 +16,15 @@ None.
 10. Every history that I saved before still opens exactly as it was.
 11. At every step, a replay shows just the servers, messages and verdict that lesson 1 gives for the same moves, apart from step numbers. So it never has two winners of one term.
 12. Looking at a replay changes nothing, and playing on only ever adds to lesson 1.
+13. Giving up changes no other server, and no message.
+14. Giving up is rewound, branched from and saved like any other move.
 
 ## Other rules
 - The protocol is Raft's election with no log: requests, votes, refusals and heartbeats. The network may duplicate a message.
 - A server asks for votes when it times out. A leader sends heartbeats instead, as it also does when it wins.
 - A crash loses a server's role and its count of votes. Messages to and from it stay in flight, and one can't be delivered to it until it restarts.
+- On the board, `g` makes the selected candidate or leader give up, in one step. It becomes a follower in the same term, forgets the votes that it has counted, and sends nothing. A candidate takes back its vote for itself, and is free to back a rival in that term. A leader keeps its vote, and a vote for another server always stays. On a follower, or a server that's down, `g` only gives a notice of why not.
+- That step's sentence begins "S5 gives up term 1.", and says what became of the vote. The timeline marks it `g`, and lists of steps say "S5 gives up". The help has the key and the mark, but the board's rows of keys don't.
 - A failure is two different servers winning one term, at any two moments of a branch, even if the first has crashed or stepped down by then. One server that wins a term twice isn't one.
 - A leader is stale once anyone has won a later term, even if that winner has crashed.
 - If several terms are broken in one branch, the checker reports the one that broke first. A failure outranks a scare, but a stale leader's card still says that it's stale.
@@ -31,9 +35,9 @@ None.
 - An older file may have look-alike branches, which differ only in the copies that they took. They keep their numbers and their forks, and a move that several of them have follows the one that's closest to mine.
 - A comparison shows a counted vote from another term than the server's own with that term, as in "has S1 S2(t1)". The order of the votes and their steps don't matter, but a voter that was counted twice does. If a server's row is too long, its counted votes go on a second line.
 - In lessons 2 to 9, `r` on any page replays my whole branch, including rewound steps, on servers that have every safeguard. In lesson 1, or with no moves, it shows the board with a notice of why not. The help offers it, and so do the keys and the "Lesson won" line of lessons 2 to 9.
-- A replay's steps keep my branch's numbers, and timeouts, crashes and restarts happen to the same server. A move on a message acts on its counterpart: any copy in flight in the replay with the same sender and receiver, sent at the same step, whatever its kind and term. With no counterpart, the step is skipped and changes nothing. Messages that only the replay sends stay in flight.
-- A replay's step is marked "≠" if it's skipped, if the counterpart has another kind or term, or if the server that it times out, crashes, restarts or delivers to is different afterwards, by rule 8. Any other is marked "=".
-- The replay's page names the safeguard, and says at which step it first acts, which is the first "≠", or that it changes nothing. It opens at that step, or else at the last. It compares the two sides just after the selected step, which is always in view, and tells what happened there with the safeguard, or that the message was never sent.
+- A replay's steps keep my branch's numbers, and timeouts, crashes, restarts and giving up happen to the same server. Giving up is skipped if that server is a follower in the replay. A move on a message acts on its counterpart: any copy in flight in the replay with the same sender and receiver, sent at the same step, whatever its kind and term. With no counterpart, the step is skipped and changes nothing. Messages that only the replay sends stay in flight.
+- A replay's step is marked "≠" if it's skipped, if the counterpart has another kind or term, or if the server that it times out, crashes, restarts, makes give up or delivers to is different afterwards, by rule 8. Any other is marked "=".
+- The replay's page names the safeguard, and says at which step it first acts, which is the first "≠", or that it changes nothing. It opens at that step, or else at the last. It compares the two sides just after the selected step, which is always in view, and tells what happened there with the safeguard, or why it's skipped: the message was never sent, or the server has nothing to give up.
 - In a replay, ↑ ↓ Home End select a step, and ← → jump to the previous or next "≠", if there is one. Esc or `r` goes back to the board as I left it. As after any other page, a long list of messages keeps its selection, and is scrolled afresh to show it.
 - Enter in a replay is the same as opening lesson 1, pressing Home and making the replay's moves by hand, up to and including the selected step, without the skipped ones. A notice names the lesson and branch that they came from, and counts the steps that were skipped up to there. That lesson keeps its branches and my place.
 - A save has every lesson's branches and the place in each. It also keeps any branches that only the file has, as when two copies of the program share it, and those appear at the next start.
