@@ -1,4 +1,5 @@
-// One server's part in the election: what it does at a timeout, a message or a crash.
+// One server's part in the election: what it does at a timeout, a message or a crash, and how it
+// gives up.
 //
 // Each rule that a lesson can remove is marked by a test of `missing`.
 
@@ -80,6 +81,14 @@ pub fn Server.crash(edit self, missing: Safeguard?) {
 }
 
 pub fn Server.restart(edit self) { @role = :follower }
+
+// A candidate's own vote has only been counted in the tally that it forgets here, so it's free to
+// give again. A leader's has elected it, and giving that to a rival could elect a second winner.
+pub fn Server.give_up(edit self, name: Name) {
+  if @role is :candidate and @voted_for == name { @voted_for = none }
+  @role = :follower
+  @tally = []
+}
 
 pub fn Server.receive(edit self, message: Message, step: Int, missing: Safeguard?) -> Reaction {
   // Any news of a later term makes a server a follower in it, with its vote still to give.

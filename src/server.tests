@@ -111,3 +111,26 @@ test "a leader doesn't give way to another of its own term" {
   var server = leader(1)
   expect server.hear(:heartbeat, :s2, 1) == :met_rival and server == leader(1)
 }
+
+test "a candidate that gives up is free to back a rival, and counts no more votes" {
+  var server = candidate(2, each_lesson())
+  _ = server.hear(:vote, :s2, 2)
+  server.give_up(:s1)
+  expect server == Server { term: 2 }
+  expect server.hear(:vote, :s3, 2) == :ignored_late_vote
+  expect server.hear(:request, :s5, 2) == :voted
+}
+
+test "a leader that gives up keeps the vote that elected it" {
+  var server = leader(2)
+  server.give_up(:s1)
+  expect server == Server { term: 2, voted_for: :s1 }
+  expect server.hear(:request, :s5, 2) == :already_voted
+}
+
+test "a vote for another server outlasts giving up" {
+  var server = each(candidate(2), leader(2))
+  _ = server.hear(:request, :s5, 2, :one_vote)
+  server.give_up(:s1)
+  expect server == Server { term: 2, voted_for: :s5 }
+}
