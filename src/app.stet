@@ -91,7 +91,7 @@ pub fn App.go_to(edit self, branch: Size, step: Size) {
 fn App.select(edit self, move: Move) {
   match move {
     :deliver(at) | :drop(at) | :duplicate(at) => @message = at
-    :time_out(name) | :crash(name) | :restart(name) => @server = name
+    :time_out(name) | :crash(name) | :restart(name) | :give_up(name) => @server = name
   }
 }
 

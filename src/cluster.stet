@@ -13,11 +13,12 @@ pub type Move =
   | time_out(Name)
   | crash(Name)
   | restart(Name)
+  | give_up(Name)
 
 pub Move is Json
 
 // Why a move can't be made.
-pub type Refusal = no_such_message | is_down(Name) | is_up(Name)
+pub type Refusal = no_such_message | is_down(Name) | is_up(Name) | is_follower(Name)
 
 // A server's becoming leader, with the votes that it had counted.
 pub data Win { winner: Name, term: Int, step: Int, ballots: List<Ballot> }
@@ -29,6 +30,7 @@ pub type Happening =
   | timed_out(Reaction)
   | crashed
   | restarted
+  | gave_up
 
 // What a move did. For a move on a message, the subject is the server that it's addressed to.
 pub data Event { what: Happening, subject: Name, before: Server, after: Server }
@@ -91,12 +93,14 @@ pub fn Cluster.new(missing: Safeguard?) -> Cluster {
 pub fn Cluster.server(self, name: Name) -> read Server { @servers[Int(name)] }
 
 // The student may do anything, except to a message that isn't there or a server that isn't running.
+// A follower has nothing to give up.
 pub spec fn is_allowed(state: Cluster, move: Move) -> Bool {
   match move {
     :deliver(at) => at < state.in_flight.size and is_running(state, state.in_flight[at].to)
     :drop(at) | :duplicate(at) => at < state.in_flight.size
     :time_out(name) | :crash(name) => is_running(state, name)
     :restart(name) => not is_running(state, name)
+    :give_up(name) => state.servers[Int(name)].role is :candidate | :leader
   }
 }
 
@@ -161,6 +165,10 @@ pub fn Cluster.apply(edit self, move: Move) -> Event {
       fail Refusal.is_down(subject)
     }
     :restart(_) => if before.role is not :down { fail Refusal.is_up(subject) }
+    :give_up(_) => {
+      if before.role is :down { fail Refusal.is_down(subject) }
+      if before.role is :follower { fail Refusal.is_follower(subject) }
+    }
     :drop(_) | :duplicate(_) => {}
   }
 
@@ -184,6 +192,10 @@ pub fn Cluster.apply(edit self, move: Move) -> Event {
     :restart(name) => {
       @servers[Int(name)].restart()
       :restarted
+    }
+    :give_up(name) => {
+      @servers[Int(name)].give_up(name)
+      :gave_up
     }
   }
 
@@ -214,7 +226,7 @@ pub fn Cluster.on_first_copy(self, move: Move) -> Move {
     :deliver(at) => :deliver(@first_copy(at))
     :drop(at) => :drop(@first_copy(at))
     :duplicate(at) => :duplicate(@first_copy(at))
-    :time_out(_) | :crash(_) | :restart(_) => move
+    :time_out(_) | :crash(_) | :restart(_) | :give_up(_) => move
   }
 }
 
@@ -273,7 +285,7 @@ fn Cluster.subject_of(self, move: Move) -> Name {
       message = @in_flight.get(at) else fail Refusal.no_such_message
       message.to
     }
-    :time_out(name) | :crash(name) | :restart(name) => name
+    :time_out(name) | :crash(name) | :restart(name) | :give_up(name) => name
   }
 }
 

@@ -49,6 +49,25 @@ test "messages outlast a crash of their sender or their receiver" {
   expect played("t1 c1 c2 u2 r12").server(:s2).voted_for == :s1
 }
 
+test "giving up changes no other server, no message and no win" {
+  script = each("t1 t5 r12 v21 r54", "t1 t5 r12 r13 v21 v31")
+  (before, after) = (played(script), played("{script} g1"))
+  expect after.server(:s1).role is :follower and after.servers[1..] == before.servers[1..]
+  expect after.in_flight == before.in_flight and after.wins == before.wins
+}
+
+test "a follower, or a server that's down, can't give up" {
+  var state = played("t1 g1 t2 c2")
+  expect state.apply(:give_up(:s1)) fails :is_follower(:s1)
+  expect state.apply(:give_up(:s2)) fails :is_down(:s2)
+  expect state == played("t1 g1 t2 c2")
+}
+
+test "a leader that has given up doesn't help a rival to win the same term" {
+  state = played("t1 t5 r12 r13 v21 v31 g1 r51 r54 v45 n15")
+  expect state.wins.map(win => win.winner) == [:s1] and state.server(:s5).role is :candidate
+}
+
 test "an event has its subject before and after" {
   var state = played("t1")
   expect state.apply(:deliver(1)) == Event {

@@ -39,6 +39,13 @@ test "a file from the first version means what it did" {
   expect notebook.current().now().wins.size == 1
 }
 
+test "a file in which a candidate and a leader give up means what it did" {
+  notebook = decode(
+    `{"lesson":"two_is_enough","histories":[{"lesson":"two_is_enough","branch":0,"step":6,"branches":[[{"time_out":"s1"},{"time_out":"s5"},{"give_up":"s5"},{"deliver":3},{"deliver":7},{"give_up":"s1"}]]}]}`
+  )
+  expect notebook == with_script(:two_is_enough, "t1 t5 g5 r15 v51 g1")
+}
+
 test "a save keeps what another copy has saved" {
   expect load("work.json") is none
   with_script(:echo, "t1 t2").save("work.json")

@@ -56,10 +56,12 @@ pub fn SafeReplay.of(tried: History) -> SafeReplay {
   SafeReplay { steps, moves }
 }
 
-// Returns none if the move was on a message that has no counterpart.
+// Returns none if the move was on a message that has no counterpart, or if the server that gave up
+// is a follower in the safe cluster.
 fn safe_move(played: Event, earlier: [Step], safe: Cluster) -> Move? {
   claim match result {
     some(move) => does_the_same(move, played, earlier, safe)
+    none if played.what is :gave_up => safe.server(played.subject).role is :follower
     none => message_of(played) is some(message)
       and every other in safe.in_flight { not is_counterpart(other, message, earlier) }
   }
@@ -71,6 +73,8 @@ fn safe_move(played: Event, earlier: [Step], safe: Cluster) -> Move? {
     :timed_out(_) => :time_out(played.subject)
     :crashed => :crash(played.subject)
     :restarted => :restart(played.subject)
+    :gave_up if safe.server(played.subject).role is :follower => none
+    :gave_up => :give_up(played.subject)
   }
 }
 
@@ -82,6 +86,7 @@ spec fn does_the_same(move: Move, played: Event, earlier: [Step], safe: Cluster)
         at < safe.in_flight.size and is_counterpart(safe.in_flight[at], message, earlier)
     (:time_out(name), :timed_out(_)) | (:crash(name), :crashed) | (:restart(name), :restarted) =>
       name == played.subject
+    (:give_up(name), :gave_up) => name == played.subject and safe.server(name).role is not :follower
     else => false
   }
 }
@@ -141,6 +146,6 @@ pub fn Step.differs(self) -> Bool {
 fn message_of(event: Event) -> Message? {
   match event.what {
     :delivered(message, _) | :dropped(message) | :duplicated(message) => message
-    :timed_out(_) | :crashed | :restarted => none
+    :timed_out(_) | :crashed | :restarted | :gave_up => none
   }
 }

@@ -42,6 +42,18 @@ test "a drop or a duplicate is marked for its message, and not for the server th
   expect replay.marked() == [1, 2, 5, 6, 7]
 }
 
+test "a leader that gives up may be a candidate in the replay, which takes back its vote" {
+  replay = SafeReplay.of(recorded("t1 r12 v21 g1", :majority))
+  expect replay.marked() == [3, 4] and replay.skipped().is_empty()
+  expect replay.state_after(4).server(:s1) == Server { term: 1 }
+}
+
+test "giving up is skipped if the server is a follower in the replay" {
+  replay = SafeReplay.of(recorded("t1 t5 r12 v21 t1 r51 n15 g5 t3 r34", :majority))
+  expect replay.skipped() == [8]
+  expect replay.state_after(10) == played("t1 t5 r12 v21 t1 r51 n15 t3 r34")
+}
+
 test "a rewind makes no difference, and it's the current branch that's replayed" {
   var tried = recorded("t1 r12 c2", :saved_vote)
   whole = SafeReplay.of(tried)

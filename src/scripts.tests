@@ -4,7 +4,7 @@ import ./history { History }
 import ./server { Kind, Name, Safeguard }
 
 // Reads one word of a script.
-// - "t1", "c1" and "u1" time out, crash and restart S1.
+// - "t1", "c1" and "u1" time out, crash and restart S1, and "g1" makes it give up.
 // - "r12" delivers the oldest request from S1 to S2. So does "v" for a vote, "n" for a refusal and
 //   "h" for a heartbeat.
 // - "xr12" drops that message, and "dr12" duplicates it.
@@ -13,6 +13,7 @@ pub fn parse_move(state: Cluster, word: Str) -> Move {
     't' => :time_out(name_of(word[1]))
     'c' => :crash(name_of(word[1]))
     'u' => :restart(name_of(word[1]))
+    'g' => :give_up(name_of(word[1]))
     'x' => :drop(find_message(state, word[1..]))
     'd' => :duplicate(find_message(state, word[1..]))
     else => :deliver(find_message(state, word))

@@ -55,6 +55,7 @@ pub fn Student.make(edit self, move: Move) -> Text {
     :duplicate(at) => @press("{@keys_to_select(at)}d")
     :time_out(name) => @press("{Int(name) + 1}t")
     :crash(name) | :restart(name) => @press("{Int(name) + 1}c")
+    :give_up(name) => @press("{Int(name) + 1}g")
   }
 }
 

@@ -117,5 +117,6 @@ fn mark(event: Event) -> Text {
     :duplicated(_) => "d"
     :crashed => "▼"
     :restarted => "▲"
+    :gave_up => "g"
   }
 }

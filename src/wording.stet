@@ -17,6 +17,7 @@ pub fn summary(event: Event) -> Text {
     :timed_out(_) => "{name} sends heartbeats"
     :crashed => "{name} crashes"
     :restarted => "{name} restarts"
+    :gave_up => "{name} gives up"
   }
 }
 
@@ -47,6 +48,7 @@ pub fn narration(event: Event) -> Text {
     :timed_out(_) => "{name}'s timer fires. As a leader, it sends heartbeats."
     :crashed => "{name} crashes.{losses(event)}"
     :restarted => "{name} restarts as a follower in term {event.after.term}."
+    :gave_up => "{name} gives up term {event.after.term}. {fate_of_vote(event)}"
   }
 }
 
@@ -99,11 +101,23 @@ fn losses(event: Event) -> Text {
   " It loses nothing that it has promised."
 }
 
+fn fate_of_vote(event: Event) -> Text {
+  chosen = event.before.voted_for else return "It has no vote on record to take back."
+  if chosen != event.subject { return "Its vote for {chosen.label} stays." }
+
+  if event.after.voted_for is none {
+    "It takes back its vote for itself, and is free to back a rival."
+  } else {
+    "It keeps its vote for itself, since that vote has already helped it win."
+  }
+}
+
 pub fn refusal(reason: Refusal) -> Text {
   match reason {
     :no_such_message => "Nothing is in flight. Pick a server with 1-5, and time it out with t."
     :is_down(name) => "{name.label} is down. To restart it, press {Int(name) + 1} and then c."
     :is_up(name) => "{name.label} is already running."
+    :is_follower(name) => "{name.label} is a follower, so it has nothing to give up."
   }
 }
 

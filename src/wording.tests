@@ -25,6 +25,20 @@ test "a missing safeguard is pointed out when it first matters" {
   expect told("t1 r12 r13 v21 v31 h12", :kept_vote).ends_with("and forgets its vote!")
 }
 
+test "giving up says what became of the server's vote" {
+  (script, missing, fate) = each(
+    ("t1", none, "It takes back its vote for itself, and is free to back a rival."),
+    (
+      "t1 r12 r13 v21 v31",
+      none,
+      "It keeps its vote for itself, since that vote has already helped it win.",
+    ),
+    ("t1 t5 r51", some(Safeguard.one_vote), "Its vote for S5 stays."),
+    ("t1", some(Safeguard.own_vote), "It has no vote on record to take back."),
+  )
+  expect told("{script} g1", missing) == "S1 gives up term 1. {fate}"
+}
+
 test "a summary names the message and any surprise" {
   expect summary(last_event("t1 r12")) == "request S1→S2 t1"
   expect summary(last_event("t1 xr12")) == "drop request S1→S2 t1"

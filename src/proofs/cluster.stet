@@ -91,7 +91,7 @@ pub fn moves_by_its_own_rules(state: Cluster, move: Move) -> Bool {
   next = state.after(move) else return true
   name = match move {
     :deliver(at) | :drop(at) | :duplicate(at) => state.in_flight[at].to
-    :time_out(named) | :crash(named) | :restart(named) => named
+    :time_out(named) | :crash(named) | :restart(named) | :give_up(named) => named
   }
 
   var alone = copy state.server(name)
@@ -100,6 +100,7 @@ pub fn moves_by_its_own_rules(state: Cluster, move: Move) -> Bool {
     :time_out(_) => _ = alone.time_out(name, next.step, state.missing)
     :crash(_) => alone.crash(state.missing)
     :restart(_) => alone.restart()
+    :give_up(_) => alone.give_up(name)
     :drop(_) | :duplicate(_) => {}
   }
 
