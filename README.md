@@ -12,7 +12,7 @@ It needs a terminal of at least 80 by 24. To elect your first leader, press Ente
 | Keys | What they do |
 |-|-|
 | ↑ ↓, then Enter, `x` or `d` | Pick a message, and deliver, drop or duplicate it |
-| `1` to `5`, then `t` or `c` | Pick a server, and fire its timeout, or crash or restart it |
+| `1` to `5`, then `t`, `c` or `g` | Pick a server, and fire its timeout, crash or restart it, or make it give up its term |
 | ← → Home End | Rewind, or go forward. A different move from the past starts a branch |
 | `[` `]` `b` | Change branch, or compare two side by side |
 | `r` | In lessons 2 to 9, replay your branch with the safeguard put back. There, ↑ ↓ Home End pick a step, ← → jump between the steps that differ, and Enter plays on in lesson 1 |

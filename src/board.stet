@@ -63,6 +63,7 @@ fn handle_keys(edit app: App) {
 
   if ui.is_pressed(:char('t')) { app.play(:time_out(app.server)) }
   if ui.is_pressed(:char('c')) { app.crash_or_restart() }
+  if ui.is_pressed(:char('g')) { app.play(:give_up(app.server)) }
   if ui.is_pressed(:char('h')) { app.show_hint() }
 
   if ui.is_pressed(:left) { app.step_back() }

@@ -77,3 +77,76 @@ test "a message's term stays apart from what follows it" {
   var student = Student.new()
   expect student.press("{"t".repeat(100)}{down.repeat(399)}").contains("t100 sent at 100")
 }
+
+// The rows of a server's card, without its borders.
+fn card(screen: Str, number: Size) -> Text {
+  rows = screen.lines()[3..6].map(row => copy row.split_text("││").list()[number - 1])
+  rows.join(" ").replace("│", "").words().list().join(" ")
+}
+
+const split_vote = "t1 t5 r12 v21 r54 v45 c3"
+
+test "a candidate that gives up can settle a split vote" {
+  var student = Student.new()
+  _ = student.play(split_vote)
+  var screen = student.press("5g")
+  expect screen.contains("8. S5 gives up term 1. It takes back its vote for itself")
+  expect screen.contains(" S5  ──────T1══════════+4════g─│")
+  expect card(screen, 5) == "follower t1 no vote" and card(screen, 4) == "follower t1 voted for S5"
+  expect screen.contains("In flight: 6")
+
+  screen = student.play("r15 v51")
+  expect screen.contains("S1 won t1 at 10: S1 S2 S5") and screen.contains("OK: no term")
+}
+
+test "giving up is rewound, retraced and branched from" {
+  var student = Student.new()
+  _ = student.play("{split_vote} g5 r15 v51")
+  screen = student.press("2{left.repeat(3)}")
+  expect card(screen, 5) == "candidate t1 voted for S5 has S5 S4" and screen.contains("▶ S5")
+  expect student.press("5g").contains("branch 1 of 1 · step 8 of 10")
+  expect student.press("{left}1g").contains("branch 2 of 2 · step 8 of 8")
+
+  comparison = student.press("b")
+  expect comparison.contains("8. S1 gives up") and comparison.contains("8. S5 gives up")
+}
+
+test "votes that arrive after giving up elect nobody" {
+  var student = Student.new()
+  screen = student.play("t1 r12 r13 g1 v21 v31")
+  expect card(screen, 1) == "follower t1 no vote" and screen.contains("Nobody has won yet.")
+  expect student.press("1t").contains("S1 times out, runs for term 2")
+}
+
+test "g on a follower, or a server that's down, only says why not" {
+  var student = Student.new()
+  var screen = student.press("g")
+  expect screen.contains("S1 is a follower, so it has nothing to give up.")
+  expect screen.contains("step 0 of 0")
+  _ = student.press("q")
+  expect student.session.has_quit()
+
+  student = Student.new()
+  screen = student.press("tcg")
+  expect screen.contains("S1 is down.") and screen.contains("step 2 of 2")
+}
+
+test "a server that gives up keeps a vote that it gave to another" {
+  var student = Student.new(:generous_voter)
+  screen = student.play("t1 t5 r51 g1")
+  expect card(screen, 1) == "follower t1 voted for S5" and screen.contains("Its vote for S5 stays.")
+}
+
+test "a stale leader that gives up ends the scare, and keeps its vote" {
+  var student = Student.new()
+  screen = student.play("t1 r12 r13 v21 v31 t2 r23 r24 v32 v42 g1")
+  expect card(screen, 1) == "follower t1 voted for S1" and screen.contains("OK: no term")
+  expect screen.contains("11. S1 gives up term 1. It keeps its vote for itself")
+  expect student.press("l").count("✓ won") == 1
+}
+
+test "g leaves the selected message alone" {
+  var student = Student.new()
+  _ = student.press("t{down}{down}g\r")
+  expect student.app.history().now() == played("t1 g1 r14")
+}

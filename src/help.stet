@@ -12,6 +12,7 @@ const keys: List<(Text, Text)> = [
   ("1-5", "pick a server"),
   ("t", "fire its timeout"),
   ("c", "crash or restart it"),
+  ("g", "make it give up its term"),
   ("← →", "rewind, or go forward"),
   ("Home End", "to the start or the end"),
   ("[ ]", "previous or next branch"),
@@ -36,6 +37,7 @@ const marks: List<(Text, Text)> = [
   ("o", "got a message, and didn't act"),
   ("x d", "its message: dropped, duplicated"),
   ("▼ ▲", "crashed, restarted"),
+  ("g", "gave up its term"),
   ("!", "a vote responsible for a failure"),
   ("◆", "another branch leaves here"),
 ]

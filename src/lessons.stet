@@ -58,7 +58,7 @@ pub table story(lesson: Lesson) -> Str {
 pub table hints(lesson: Lesson) -> [Str; 3] {
   :warm_up        => [
     "Press 1 and t to time out S1. Deliver two of its requests with Enter, and then the two votes that come back.",
-    "A leader steps down only when a message tells it of a later term, and you decide what it hears.",
+    "Left to itself, a leader steps down only when a message tells it of a later term, and you decide what it hears.",
     "Once S1 leads, time out S2. Deliver its requests to S3 and S4 and then their votes, and nothing to S1.",
   ]
   :generous_voter => [

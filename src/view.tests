@@ -15,6 +15,9 @@ test "help fits on the screen, and closes by Esc or its own key" {
   expect screen.contains("crash or restart it") and not screen.contains("…")
   expect screen.contains("r         replay with the safeguard")
     and screen.contains("q         quit")
+  expect screen.contains("g         make it give up its term")
+    and screen.contains("g   gave up its term")
+  expect screen.contains("··· down") and screen.contains("Esc back")
   expect student.press(each(escape, "?")).contains("In flight")
 }
 
@@ -53,6 +56,7 @@ const working_keys: List<Text> = [
   "x",
   "d",
   "c",
+  "g",
   "1",
   "2",
   "3",
@@ -110,6 +114,27 @@ test "the question before quitting takes every key" {
   expect student.press("tq").contains("aren't saved")
   _ = student.press("tq\rxl{left}{home}")
   expect student.press(escape).contains("step 1 of 1") and not student.session.has_quit()
+}
+
+test "g makes no move from any page but the board" {
+  var student = Student.new(:echo)
+  _ = student.press("t{each("b", "w", "r", "l", "?", "q")}g")
+  expect student.app.history().moves() == [:time_out(:s1)]
+}
+
+test "branches in which a server gives up are saved, and so is my place" {
+  var student = Student.new()
+  _ = student.play("t1 t5 r12 v21 r54 v45 c3 g5 r15 v51")
+  expect student.press("{left.repeat(3)}1gq").contains("aren't saved")
+  _ = student.press("s")
+  expect student.session.has_quit()
+
+  var later = Student { ..Student.new(), app: App.new(notebook.load("unused.json")) }
+  expect later.app.notebook == student.app.notebook
+  screen = later.press("")
+  expect screen.contains("branch 2 of 2 · step 8 of 8") and screen.contains("8. S1 gives up")
+  expect later.press("[").contains("8. S5 gives up")
+    and later.press(end).contains("S1 won t1 at 10")
 }
 
 test "a save that fails says so in a terminal that's too small" {
