@@ -59,10 +59,13 @@ fn step_row(number: Int, step: Step, is_selected: Bool) {
 
 fn moment(app: App, replay: SafeReplay, columns: Size) {
   step = app.replayed
-  compare.clusters(app.history().state_after(step), replay.state_after(step), columns)
+  safe = replay.state_after(step)
+  compare.clusters(app.history().state_after(step), safe, columns)
 
+  played = replay.steps[step - 1].played
   told = match replay.steps[step - 1].safe {
     some(event) => wording.narration(event)
+    none if played.what is :gave_up => "{played.subject.label} has nothing to give up, since it's a follower in term {safe.server(played.subject).term}, so the step is skipped."
     none => "That message was never sent, so the step is skipped."
   }
 

@@ -116,6 +116,33 @@ test "a leader's heartbeat becomes a candidate's request" {
   expect student.press(up).contains("S1 times out, runs for term 2")
 }
 
+test "the same server gives up in the replay, and playing on makes that move too" {
+  var student = after_playing(:forgotten_vote, "t1 t5 g1 r51")
+  page = prose_of(student.press("r{up}"))
+  expect page.contains("The safeguard changes nothing here")
+  expect page.contains("▶ 3. S1 gives up = 3. S1 gives up")
+  expect page.contains("Step 3, with the safeguard: S1 gives up term 1.")
+
+  board = student.press("{down}\r")
+  expect board.contains("Lesson 1:") and board.contains("branch 1 of 1 · step 4 of 4")
+  expect student.app.history().now().server(:s1).voted_for == :s5
+}
+
+test "a server that's a follower in the replay has nothing to give up" {
+  var student = after_playing(:two_is_enough, "t1 t5 r12 v21 t1 r51 n15 g5")
+  _ = student.press("r")
+  expect student.steps_with("≠") == [4, 5, 6, 7, 8] and student.steps_with("skipped") == [8]
+  page = prose_of(student.press(end))
+  expect page.contains("▶ 8. S5 gives up ≠ 8. skipped") and not page.contains("never sent")
+  expect page.contains(
+    "with the safeguard: S5 has nothing to give up, since it's a follower in term 2, so the step is skipped."
+  )
+
+  board = student.press("\r")
+  expect board.contains("Lesson 1:") and board.contains("branch 1 of 1 · step 7 of 7")
+  expect board.contains("with 1 step skipped.")
+}
+
 test "an attack may become a harmless scare" {
   var student = after_playing(:forgotten_term, "t1 r12 r13 v21 v31 c3 u3 t3 r34 r35 v43 v53")
   _ = student.press("r")
