@@ -69,3 +69,10 @@ test "a lesson stays won after the scare has passed, and from another branch" {
   _ = tried.play(:crash(:s1))
   expect not Lesson.warm_up.is_met_by(tried.now()) and Lesson.warm_up.is_won_in(tried)
 }
+
+test "giving up is no way round a lesson's safeguard" {
+  // Were a leader to take back its vote, this would give any lesson two winners.
+  lesson = each(Lesson.all)
+  state = played("t1 t5 r12 r13 v21 v31 g1 r51", lesson.missing)
+  expect (state.server(:s1).voted_for == :s5) == (lesson is :generous_voter | :own_vote)
+}

@@ -97,6 +97,8 @@ fn plain_replay(tried: History) -> List<Expected> {
       }
     }
 
+    if move is :give_up(quitter) and safe.server(quitter).role is :follower { same = none }
+
     name = mine.apply(move).subject
     var event: Event? = none
     if same is some(found) {

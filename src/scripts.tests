@@ -64,5 +64,6 @@ pub fn chosen_move(state: Cluster, choice: Size) -> Move {
   }
 
   if state.server(name).role is :down { return :restart(name) }
+  if action == 1 and state.server(name).role is not :follower { return :give_up(name) }
   if action == 0 { :crash(name) } else { :time_out(name) }
 }

@@ -233,6 +233,8 @@ test "however long the numbers are, nothing on a page is cut short or runs toget
     (Lesson.two_is_enough, "t1 r12 v21 t2 r23 v32 t3 r34 v43 t4 r45 v54 t5 r51 v15"),
     (Lesson.generous_voter, "t1 t5 r12 r13 v21 v31 r52 r53 v25 v35"),
     (Lesson.own_vote, "t1 t5 r12 r13 v21 v31 r54 v45"),
+    (Lesson.own_vote, "t1 r12 r13 v21 v31 g1"),
+    (Lesson.two_is_enough, "t1 t5 r12 v21 t1 r51 n15 g5"),
     (Lesson.late_mail, "t1 r12 r13 t1 v21 v31 t5 t5 xr53 xr54 r53 r54 v35 v45"),
   )
   var student = late_in_a_session(lesson, each(1, 99, 999, 9999), script)
