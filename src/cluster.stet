@@ -43,7 +43,8 @@ pub type Cluster {
   pub readonly in_flight: Deque<Message> = Deque(),
   // Every win so far, in order. This is the checker's record, so no crash erases it.
   pub readonly wins: List<Win> = [],
-  // Every vote that was ever given, for the proof. A ProofOnly field would cost a Cluster its `==`.
+  // Every vote that can't be taken back, for the proof. A candidate's own is only here once it
+  // wins. A ProofOnly field would cost a Cluster its `==`.
   cast: List<Vote> = [],
 }
   // With every safeguard on, no term has two winners.
@@ -152,6 +153,13 @@ pub fn Cluster.apply(edit self, move: Move) -> Event {
       and every name: Name {
         name == result.subject or @servers[Int(name)] == (old self).servers[Int(name)]
       }
+  }
+
+  // Giving up changes no other server, no message and no win.
+  claim if move is :give_up(quitter) {
+    @in_flight == old @in_flight and @wins == old @wins and every name: Name {
+      name == quitter or @servers[Int(name)] == (old self).servers[Int(name)]
+    }
   }
 
   // No vote appears from nowhere, in flight or in a tally.
@@ -295,10 +303,6 @@ fn Cluster.time_out(edit self, name: Name) -> Reaction {
 
   edit sender = @servers[Int(name)]
   reaction = sender.time_out(name, @step, @missing)
-  if reaction is :stood {
-    @cast.push(Vote { voter: name, candidate: name, term: sender.term })
-  }
-
   if reaction.broadcast is some(kind) {
     send_to_others(edit @in_flight, kind, name, sender.term, @step)
   }
@@ -319,6 +323,7 @@ fn Cluster.deliver(edit self, at: Size) -> Reaction {
   }
 
   if reaction is :won {
+    @cast.push(Vote { voter: name, candidate: name, term })
     @wins.push(Win { winner: name, term, step: @step, ballots: receiver.tally })
   }
 
@@ -335,6 +340,8 @@ fn to_others(kind: Kind, from: Name, term: Int, step: Int) -> List<Message> {
   claim every message in result {
     message.kind == kind and message.term == term and message.sent_at == step
   }
+
+  claim every message in result { message.from != message.to }
 
   claim every at, message in result {
     every earlier in result[..at] { Int(earlier.to) < Int(message.to) }

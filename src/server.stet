@@ -85,6 +85,13 @@ pub fn Server.restart(edit self) { @role = :follower }
 // A candidate's own vote has only been counted in the tally that it forgets here, so it's free to
 // give again. A leader's has elected it, and giving that to a rival could elect a second winner.
 pub fn Server.give_up(edit self, name: Name) {
+  claim @role is :follower and @term == old @term and @tally.is_empty()
+  claim if old @role is :candidate and old @voted_for == name {
+    @voted_for is none
+  } else {
+    @voted_for == old @voted_for
+  }
+
   if @role is :candidate and @voted_for == name { @voted_for = none }
   @role = :follower
   @tally = []

@@ -1,5 +1,6 @@
 // Why no term has two winners while every safeguard is on: nobody votes for two candidates in one
 // term, each winner has three different voters, and two groups of three out of five overlap.
+// A candidate may take back its vote for itself, so that isn't among those `cast` until it wins.
 // At the end is the proof that a cluster's servers lack the safeguard that it does.
 part of cluster
 
@@ -9,19 +10,22 @@ spec fn is_sound(servers: [Server; 5], in_flight: [Message], wins: [Win], cast: 
   are_remembered(cast, servers)
     and are_consistent(cast)
     and carry_real_votes(in_flight, cast)
-    and (every name: Name {
-      are_real(servers[Int(name)].tally, name, servers[Int(name)].term, cast)
-    })
+    and (every message in in_flight { message.from != message.to })
+    and (every name: Name { counts_honestly(servers[Int(name)], name, cast) })
     and are_earned(wins, cast)
 }
 
-// Each voter still holds its vote, or has left that term for good.
+// Each voter still holds its vote, or has left that term for good. It isn't a candidate in that
+// term, so it can't take the vote back.
 spec fn are_remembered(cast: [Vote], servers: [Server; 5]) -> Bool {
   every vote in cast { remembers(servers[Int(vote.voter)], vote) }
 }
 
 spec fn remembers(voter: Server, vote: Vote) -> Bool {
-  voter.term > vote.term or (voter.term == vote.term and voter.voted_for == vote.candidate)
+  voter.term > vote.term
+    or (voter.term == vote.term
+      and voter.voted_for == vote.candidate
+      and voter.role is not :candidate)
 }
 
 spec fn are_consistent(cast: [Vote]) -> Bool {
@@ -37,6 +41,19 @@ spec fn carry_real_votes(in_flight: [Message], cast: [Vote]) -> Bool {
     if message.kind is :vote {
       cast.has(Vote { voter: message.from, candidate: message.to, term: message.term })
     }
+  }
+}
+
+// A candidate's tally will be real once its vote for itself is cast.
+spec fn counts_honestly(one: Server, name: Name, cast: [Vote]) -> Bool {
+  if one.role is :candidate {
+    one.voted_for == name
+      and are_real(
+        one.tally,
+        name,
+        one.term,
+        cast + [Vote { voter: name, candidate: name, term: one.term }],
+      )
   }
 }
 
