@@ -74,3 +74,16 @@ assert stairs + [moves] == run(
         ("\r", "branch 301 of 301", "step 10000 of 10000"),
     ],
 )
+
+# S2 runs and gives up 5,000 times, and then does so once more on the board.
+moves = [{"time_out": "s2"}, {"give_up": "s2"}] * 5000
+assert [moves + moves[:2]] == run(
+    [history("own_vote", [moves])],
+    [
+        ("r", "▶ 1. "),
+        (END, "▶ 10000. "),
+        ("\r", "branch 1 of 1", "step 10000 of 10000", "In flight: 20000"),
+        ("t", "step 10001 of 10001"),
+        ("g", "step 10002 of 10002"),
+    ],
+)
