@@ -49,8 +49,11 @@ test "a leader that gives up may be a candidate in the replay, which takes back 
 }
 
 test "giving up is skipped if the server is a follower in the replay" {
-  replay = SafeReplay.of(recorded("t1 t5 r12 v21 t1 r51 n15 g5 t3 r34", :majority))
+  tried = recorded("t1 t5 r12 v21 t1 r51 n15 g5 t3 r34", :majority)
+  replay = SafeReplay.of(tried)
   expect replay.skipped() == [8]
+  expect replay.steps.map(step => (step.safe, step.differs()))
+    == plain_replay(tried).map(step => (step.event, step.differs))
   expect replay.state_after(10) == played("t1 t5 r12 v21 t1 r51 n15 t3 r34")
 }
 
