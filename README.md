@@ -1,5 +1,5 @@
 # Leader Election Stepper
-Five simulated servers elect a leader by majority vote in numbered terms, and you are the network. Deliver messages in any order, drop them, fire timeouts and crash servers. Then rewind, try something different and compare the branches, while a checker watches for two winners of one term.
+Five simulated servers elect a leader by majority vote in numbered terms, and you are the network. Deliver messages in any order, drop them, fire timeouts, and crash servers or make them give up. Then rewind, try something different and compare the branches, while a checker watches for two winners of one term.
 
 The first lesson has every safeguard on. Each of the other eight removes one, and challenges you to break the election. Then you can replay your attack with the safeguard put back, see where it stops you, and try to beat it.
 
@@ -21,11 +21,14 @@ It needs a terminal of at least 80 by 24. To elect your first leader, press Ente
 | `s` `q` | Save, and quit |
 | Ctrl-C | Leave at once, without saving or asking |
 
+A candidate that gives up takes back its vote for itself, and is free to back a rival. A leader keeps that vote, since giving it to a rival could give the term a second winner.
+
 ## What's proved
 The proofs are about the election, the checker, the histories, the replay and the contents of a saved file. They stop short of the screen, the keys and the disk.
 
 **The election**
-- With every safeguard on, no sequence of moves gives one term two winners. The only moves that are refused are those on a message that isn't there, those that need a server that's down, and restarting one that's up.
+- With every safeguard on, no sequence of moves gives one term two winners. The only moves that are refused are those on a message that isn't there, those that need a server that's down, restarting one that's up, and making a follower give up.
+- A server that gives up becomes a follower in the same term, with nothing counted. If it was a candidate that had voted for itself, it has no vote, and otherwise its vote stays. No other server, no message and no recorded win changes.
 - In each lesson's history, whether it's new or loaded, a move reaches the server that it names, and that server lacks just that lesson's safeguard. A server that lacks a safeguard acts differently in just the situation that the safeguard is for.
 
 **The checker, in every lesson**
@@ -44,7 +47,7 @@ The proofs are about the election, the checker, the histories, the replay and th
 
 **The replay**
 - A replay has a step for each of your branch's, and none of its moves is refused. At every step, its servers, messages and wins are just those that lesson 1 gives for its moves so far, so no term has two winners.
-- The move that's picked for a step does the same thing to the same server, or to a counterpart of the message. None is picked exactly if there's no counterpart. Matching the two sides' step numbers, and marking steps "=" or "≠", are only tested.
+- The move that's picked for a step does the same thing to the same server, or to a counterpart of the message. None is picked exactly if there's no counterpart, or if the server that gave up is a follower in the replay. Matching the two sides' step numbers, and marking steps "=" or "≠", are only tested.
 - Opening or closing a replay changes no history, no selection on the board and nothing about what's unsaved. That the page's other keys don't is only tested.
 - Playing on gives lesson 1 just the servers, messages and wins that the replay had at that step. It shortens, alters or renumbers no branch there, leaves the other lessons alone, and marks your work as unsaved exactly if it already was or something was added. That it ends on the same branch as playing by hand would is only tested.
 
@@ -57,7 +60,7 @@ The proofs rely on Stet's compiler and on its library's claims, such as those fo
 ## What's only tested
 - That the servers follow Raft's election rules, and that the network holds just what was sent and not yet taken.
 - That each lesson's words describe the safeguard that it removes, that its challenge names the verdict that wins it, and that its last hint wins it.
-- The screens and keys: that the panel, the timeline and the trace mark the votes that the checker blames, that stale leaders are shown, that a rewind shows the earlier moment, that branches are compared rightly, that the replay's page shows the selected step and its two moments, that numbers of up to five digits fit in 80 columns, that a failed save is reported, and that `q` asks about unsaved moves. So are the dimming of rewound steps, and the colours of verdicts, stale leaders and blamed votes on the board, the checker's page and the comparison, and of verdicts in the replay. Other colours aren't checked.
+- The screens and keys: that the panel, the timeline and the trace mark the votes that the checker blames, that stale leaders are shown, that `g` makes the picked server give up and says what became of its vote, that a rewind shows the earlier moment, that branches are compared rightly, that the replay's page shows the selected step and its two moments, that numbers of up to five digits fit in 80 columns, that a failed save is reported, and that `q` asks about unsaved moves. So are the dimming of rewound steps, and the colours of verdicts, stale leaders and blamed votes on the board, the checker's page and the comparison, and of verdicts in the replay. Other colours aren't checked.
 - Files on the disk, including damaged ones, older ones with look-alike branches, several saves at once and a power cut.
 - Speed, on a branch of 10,000 steps among 300 shorter ones, and with 40,000 messages in flight, of which thousands are taken from either end of the list. Replaying 10,000 steps and playing on from them take under a second a key.
 
