@@ -24,7 +24,7 @@ It needs a terminal of at least 80 by 24. To elect your first leader, press Ente
 A candidate that gives up takes back its vote for itself, and is free to back a rival. A leader keeps that vote, since giving it to a rival could give the term a second winner.
 
 ## What's proved
-The proofs are about the election, the checker, the histories, the replay and the contents of a saved file. They stop short of the screen, the keys and the disk.
+The proofs are about the election, the checker, the histories, the replay and the contents of a saved file. They stop short of the screen, the keys and the disk. So it's only tested that a key asks for the right move, rewind or save, and that the screen shows the result.
 
 **The election**
 - With every safeguard on, no sequence of moves gives one term two winners. The only moves that are refused are those on a message that isn't there, those that need a server that's down, restarting one that's up, and making a follower give up.
@@ -33,29 +33,30 @@ The proofs are about the election, the checker, the histories, the replay and th
 
 **The checker, in every lesson**
 - A win is recorded exactly when a server becomes leader, with its term and the votes that it counted, and no move erases one.
-- A failure is reported exactly when two servers have led one term, at any moments up to now, and it's the one that happened first. Short of that, a scare is reported exactly when a server leads a term before one that has been won, and it lists just those servers.
+- A failure is reported exactly when two different servers have led one term, even at different moments. If there are several, it's the one that happened first.
+- Short of a failure, a scare is reported exactly when a server is still leader although a later term has been won. It lists just those stale leaders.
 - The trace of a failure has at least one fault. It has every fault in the two winners' votes, and no other: one voter backed both, a vote was for another term, a voter was counted twice, or there were too few. The votes that it blames are exactly the ones at fault.
 - Each vote in a trace was really given to that winner, and counted, at the steps that it names.
 - A verdict's headline is given green for OK, magenta for a scare and red for a failure. Drawing it in that colour is only tested.
 - A lesson counts as won exactly if its goal was met at some moment of some branch.
 
 **Histories**
-- Every branch has only moves that are allowed, so replaying one can't panic. A saved history is accepted exactly if its moves are allowed and its place exists.
+- Every branch has only moves that are allowed, so working out a moment from its moves can't panic. A saved history is accepted exactly if its moves are allowed and its place exists.
 - After any moves, going back to an earlier moment gives exactly the servers, messages and record of wins that it had.
 - No operation on a history shortens, alters or renumbers a branch. A move adds only to the branch whose end you're at, or starts a new one, and leaves the other lessons alone. If it adds anything, it's marked as unsaved.
 - A move from the past starts a branch exactly if no branch has it, whichever copies of the messages that branch took, and it stays on your branch if that has it. Taking either copy of a message leaves exactly the same history, and just the servers and messages that the move gives. Which messages count as copies is only tested.
 
 **The replay**
 - A replay has a step for each of your branch's, and none of its moves is refused. At every step, its servers, messages and wins are just those that lesson 1 gives for its moves so far, so no term has two winners.
-- The move that's picked for a step does the same thing to the same server, or to a counterpart of the message. None is picked exactly if there's no counterpart, or if the server that gave up is a follower in the replay. Matching the two sides' step numbers, and marking steps "=" or "≠", are only tested.
-- Opening or closing a replay changes no history, no selection on the board and nothing about what's unsaved. That the page's other keys don't is only tested.
+- For each of your moves, the replay picks the same move on the same server, or on the message's counterpart: one with the same sender and receiver, sent at the same step. It picks none exactly if there's no counterpart, or if the server that gave up is a follower in the replay. The picking is proved, but it's only tested that the replay then makes those moves and no others, lines them up with your steps, and marks them "=" or "≠" rightly.
+- Opening or closing a replay with `r` changes no history, no selection on the board and nothing about what's unsaved. For Esc, and the keys that pick a step, that's only tested.
 - Playing on gives lesson 1 just the servers, messages and wins that the replay had at that step. It shortens, alters or renumbers no branch there, leaves the other lessons alone, and marks your work as unsaved exactly if it already was or something was added. That it ends on the same branch as playing by hand would is only tested.
 
 **Saving**
 - The text that a save makes for a new file reads back as exactly your work. For a file that exists, it reads back with every branch of both and no others, and with your lesson and your place in each. A branch may be longer, if the file had more of it.
 - No text is made to replace a file that wouldn't load, and nothing but a save writes a file. Reading that file and putting the text on the disk are only tested.
 
-The proofs rely on Stet's compiler and on its library's claims, such as those for JSON. Apart from replaying, they're about calls that return, and don't rule out a panic. None rules out running out of memory.
+The proofs rely on Stet's compiler and on its library's claims, such as those for JSON. They rule out a panic only in working out a moment from a branch's moves, and not in the rest of the program, such as the replay that `r` opens. None rules out running out of memory.
 
 ## What's only tested
 - That the servers follow Raft's election rules, and that the network holds just what was sent and not yet taken.
