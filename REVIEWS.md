@@ -27,3 +27,27 @@ I saw each of these. All but the last are named in NOTES.md or README.md.
 3. **A second copy's save moves your place, and can renumber your branches.** Open two copies on a new file. One saves lesson 1 at step 2, and the other then saves having played only lesson 2: lesson 1 is back at step 0. If each starts a branch and saves, the first one's branch 2 becomes branch 3. No moves are lost.
 4. **One server can win a term twice, and the verdict is OK.** In lesson 8, elect S1 with S2 and S3, crash and restart it, and elect it with S4 and S5. The checker lists two wins of term 1, and the lesson isn't won. A student may think that it should be.
 5. **A long path hides why a save failed.** With a path of 162 characters in a missing folder, the notice is "Not saved:" and the start of the path, and the reason is cut off.
+
+## 2027-01-06, a second review, at 01df79f
+One minor bug, in the trace of a failure. I found no wrong verdict, lost history or panic. The code hasn't changed since the review above, so its bug and its questions still stand.
+
+### What I tried
+All of it was in the built program, where the first review didn't look.
+- 368 random failures in lessons 2 to 9, at four sizes from 80 by 24 up, against a separate model: the votes that the checker's page lists and blames, where its Enter rewinds to, and the timeline's marks, flags and forks on about 5,900 screens. Scrolling reached every step in about 1,300 comparisons.
+- Every lesson's last hint, reading the traces that they lead to. The ticket's cases 3 to 6. Three winners of one term, and a server that wins twice before its rival does.
+- A save that hits a limit on file size, from the question at `q`. 39 kills and signals timed around a save, after which the file was always whole and could be saved again. A file's permissions, and files with unknown or repeated fields, bad numbers or a byte-order mark. I ran as root, so I couldn't try a file that I may not write.
+- Pasted text, other terminals' codes for keys, bytes that aren't UTF-8, keys typed during the question at `q`, `NO_COLOR`, and Ctrl-Z with a resize before `fg`.
+- A trace of 40,000 lines, and a branch with 2,500 wins. No key took 0.2 s.
+
+### Bugs
+1. **Minor: if a server has won a term twice, the trace misses voters that backed both winners.**
+   - Input: in lesson 8, time out S1, and elect it with S2 and S3. Crash, restart and time out S1, and elect it with S4 and S5. Crash and restart S2, S4 and S5. Time out S2, and elect it with S4 and S5. That's 23 steps. Press `w`.
+   - Right answer: S4's and S5's votes are blamed. Each voted for both winners in term 1, and both counted them: the two leaders' cards say "has S1 S4 S5" and "has S2 S4 S5". NOTES.md says that the votes responsible are "both votes of a voter that backed both winners in the term".
+   - What it did: it rightly reports a failure, but blames only S2. The panel says "S1 won t1 at 5: S1 S2! S3" and "S2 won t1 at 23: S2! S4 S5". Neither it nor the trace has S1's win at step 12, by which S1 now leads, and the timeline flags no vote of S4 or S5.
+   - README.md calls it proved that the trace "has every fault in the two winners' votes". The claims say that of just one win for each winner.
+
+### For the owner to decide
+I saw each of these.
+1. **The checker doesn't mention a third winner of a term.** In lesson 2, time out S1, S4 and S5, and elect each with S2 and S3. Three cards say "leader", but the checker says "two winners of term 1", and flags no vote for S5. README.md does say that it reports the failure that happened first.
+2. **A server can make itself stale.** In lesson 8, time out S1 twice, and elect it with S2 and S3. Crash, restart and time it out, and elect it with S4 and S5. The checker says "S1 still leads term 1, but S1 has won term 2", and `w` speaks of its successor. That follows NOTES.md, but may puzzle a student.
+3. **Esc in the list of lessons doesn't cancel.** On lesson 1's board, `l`, ↓ and Esc open lesson 2's. No moves are lost, though an empty board may look as if they were.
