@@ -1,7 +1,7 @@
 import random
 import extra/tui { Color }
 import ./lessons { Lesson }
-import ./scripts { chosen_move, parse_move }
+import ./scripts { chosen_move, elect, parse_move }
 import ./server { Message, Name }
 import ./student { Student, down, escape, home, left, up }
 
@@ -149,9 +149,61 @@ test "each fault is retold by the steps that it took, and no others" {
   var student = Student.new(lesson)
   student.session.resize((200, 100))
   _ = student.play(script)
-  screen = student.press("w")
-  retold = screen.lines().filter_map(row => row.trim_prefix("│ ").cut('.').0.to_int())
-  expect retold.map(step => "{step}").join(" ") == steps
+  expect steps_retold(student.press("w")).map(step => "{step}").join(" ") == steps
+}
+
+fn steps_retold(screen: Str) -> List<Int> {
+  screen.lines().filter_map(row => row.trim_prefix("│ ").cut('.').0.to_int())
+}
+
+// The number that follows these words, in each row that has them.
+fn numbers_after(words: Str, rows: [Str]) -> List<Int> {
+  rows.filter_map(row => (try row.cut_text(words).1).cut(',').0.to_int())
+}
+
+// The steps that the checker's page names: those of its wins, those at which the votes that it
+// blames were cast, and those that it retells.
+data Trace { wins: List<Int>, blamed: List<Int>, retold: List<Int> }
+
+// Reads the whole of the checker's page, on a tall screen, and goes back to the board.
+fn Student.read_trace(edit self) -> Trace {
+  @session.resize((80, 400))
+  screen = @press("w")
+  _ = @press(escape)
+  @session.resize((80, 24))
+
+  rows = screen.lines()
+  blamed = numbers_after("cast at step ", rows.filter(row => row.contains("← responsible")))
+  Trace {
+    wins: numbers_after("at step ", rows.filter(row => row.contains(", with:"))),
+    blamed: blamed.sorted(),
+    retold: steps_retold(screen),
+  }
+}
+
+fn flagged_steps(screen: Str) -> List<Int> { flags_on(screen).keys().map(flag => flag.1).sorted() }
+
+test "every win of the broken term is traced, with each voter that backed both winners" {
+  var student = Student.new(:forgotten_term)
+  _ = student.play("t1 {elect(1, 2, 3)} c1 u1 t1 {elect(1, 4, 5)}")
+  board = student.play("c2 u2 c4 u4 c5 u5 t2 {elect(2, 4, 5)}")
+  expect board.contains("step 23 of 23") and board.contains("FAILURE: two winners of term 1")
+  expect flagged_steps(board) == [2, 9, 10, 19, 20, 21]
+  expect student.read_trace() == Trace {
+    wins: [5, 12, 23],
+    blamed: [2, 9, 10, 19, 20, 21],
+    retold: [2, 13, 14, 19, 9, 15, 16, 20, 10, 17, 18, 21],
+  }
+
+  expect student.press("w\r").contains("step 21 of 23")
+}
+
+test "backing one server twice is innocent" {
+  var student = Student.new(:forgotten_term)
+  expect student.play("t1 {elect(1, 2, 3)} c1 u1 t1 {elect(1, 2, 3)}").contains("OK: no term")
+  expect flagged_steps(student.play("c3 u3 t3 {elect(3, 4, 5)}")) == [3, 10, 15]
+  expect student.read_trace()
+    == Trace { wins: [5, 12, 19], blamed: [3, 10, 15], retold: [3, 10, 13, 14, 15] }
 }
 
 test "after a rewind, the trace is of that moment and not of the branch's end" {

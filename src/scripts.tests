@@ -6,7 +6,7 @@ import ./server { Kind, Name, Safeguard }
 // Reads one word of a script.
 // - "t1", "c1" and "u1" time out, crash and restart S1, and "g1" makes it give up.
 // - "r12" delivers the oldest request from S1 to S2. So does "v" for a vote, "n" for a refusal and
-//   "h" for a heartbeat.
+//   "h" for a heartbeat. "R12" delivers the newest request.
 // - "xr12" drops that message, and "dr12" duplicates it.
 pub fn parse_move(state: Cluster, word: Str) -> Move {
   match word[0] {
@@ -24,7 +24,7 @@ fn name_of(digit: u8) -> Name { Name.all[digit - '1'] }
 
 fn find_message(state: Cluster, word: Str) -> Size {
   kind: Kind = match word[0] {
-    'r' => :request
+    'r' | 'R' => :request
     'v' => :vote
     'n' => :refusal
     else => :heartbeat
@@ -32,9 +32,14 @@ fn find_message(state: Cluster, word: Str) -> Size {
 
   from = name_of(word[1])
   to = name_of(word[2])
-  found = state.in_flight.into_list()
-    .find_where(it => it.kind == kind and it.from == from and it.to == to)
+  fitting = state.in_flight.map(it => it.kind == kind and it.from == from and it.to == to)
+  found = if word[0] == 'R' { fitting.find_last_where(fits => fits) } else { fitting.find(true) }
   found else panic("{word} isn't in flight")
+}
+
+// The script that elects a candidate with two voters, who are each named by their number.
+pub fn elect(candidate: Int, a: Int, b: Int) -> Text {
+  "R{candidate}{a} R{candidate}{b} v{a}{candidate} v{b}{candidate}"
 }
 
 pub fn played(script: Str, missing: Safeguard? = none) -> Cluster {
