@@ -112,6 +112,34 @@ pub proof fn fails_just_for_two_leaders(tried: History) {
   }
 }
 
+// The blame is judged by the whole record of wins, and not by those that a failure picks from it.
+pub proof fn blames_just_those_responsible(state: Cluster, ballot: Ballot) {
+  claim if verdict(state) is :failure(found) {
+    verdict(state).blamed().has(ballot) == is_to_blame(ballot, state.wins, found.first.term)
+  }
+}
+
+// A vote is responsible if it helped a win of the broken term, and either shouldn't have counted or
+// wasn't enough. This doesn't mention faults, so that a slip in those can't hide here.
+pub spec fn is_to_blame(ballot: Ballot, wins: [Win], term: Int) -> Bool {
+  any win in wins {
+    win.term == term and any at, counted in win.ballots {
+      counted == ballot
+        and (win.ballots.size * 2 < 5
+          or ballot.term != term
+          or (any other_at, other in win.ballots { other_at != at and other.voter == ballot.voter })
+          or any rival in wins {
+            rival.term == term and rival.winner != win.winner and has_backed(ballot.voter, rival)
+          })
+    }
+  }
+}
+
+// The win counted a vote that this voter cast in its term.
+pub spec fn has_backed(voter: Name, win: Win) -> Bool {
+  any ballot in win.ballots { ballot.voter == voter and ballot.term == win.term }
+}
+
 // Returns the failure that happened first.
 fn first_failure(wins: [Win]) -> Failure? {
   for at, second in wins {

@@ -198,6 +198,80 @@ test "every win of the broken term is traced, with each voter that backed both w
   expect student.press("w\r").contains("step 21 of 23")
 }
 
+// Holds one election after another, each among three servers that may crash and restart first.
+// Random moves seldom get a term more than two wins, and these often do.
+fn after_many_elections(lesson: Lesson, edit rng: random.Rng) -> Student {
+  var student = Student.new(lesson)
+  edit app = student.app
+  for name in Name.all { app.play(:time_out(name)) }
+  for _ in 0..2 + rng.below(7) {
+    var names = copy Name.all[..]
+    rng.shuffle(edit names)
+    for name in names[..3] {
+      if lesson is not :generous_voter and rng.below(8) > 0 {
+        app.play(:crash(name))
+        app.play(:restart(name))
+      }
+    }
+
+    candidate = names[0]
+    if app.history().now().server(candidate).role is :follower { app.play(:time_out(candidate)) }
+    for voter in names[1..3] {
+      request = app.history()
+        .now().in_flight
+        .map(it => it.kind is :request and it.from == candidate and it.to == voter)
+        .find_last_where(fits => fits)
+      app.play(:deliver(request else continue))
+      app.play(:deliver(app.history().now().in_flight.size - 1))
+    }
+  }
+
+  student
+}
+
+// The wins of the term that was the first to have two winners.
+fn wins_of_broken_term(wins: [Win]) -> List<Win> {
+  for at, win in wins {
+    if wins[..at].any(other => other.term == win.term and other.winner != win.winner) {
+      return wins.filter(other => other.term == win.term)
+    }
+  }
+
+  []
+}
+
+// The steps at which the votes in these wins were cast, if their voters backed different winners.
+fn steps_of_double_votes(wins: [Win]) -> List<Int> {
+  votes = wins.flat_map(win => win.ballots.map(it => (it.voter, win.winner, it.cast_at)))
+  votes
+    .filter(vote => votes.any(other => other.0 == vote.0 and other.1 != vote.1))
+    .map(vote => vote.2)
+    .sorted()
+}
+
+test "however often a term is won, each win is listed and just its double votes are blamed" {
+  lesson = each(Lesson.generous_voter, Lesson.forgotten_term)
+  var rng = random.new(1), most_wins = 0
+  for _ in 0..40 {
+    var student = after_many_elections(lesson, edit rng)
+    wins = wins_of_broken_term(student.app.history().now().wins)
+    if wins.is_empty() { continue }
+
+    blamed = steps_of_double_votes(wins)
+    shown = student.read_trace()
+    expect shown.wins == wins.map(win => win.step) and shown.blamed == blamed
+    expect blamed.all(step => shown.retold.has(step))
+
+    student.session.resize((400, 24))
+    expect flagged_steps(student.press("")) == blamed
+    _ = student.press("w\r")
+    expect blamed.last() == Int(student.app.history().step)
+    most_wins = max(most_wins, wins.size)
+  }
+
+  expect most_wins >= 5
+}
+
 test "backing one server twice is innocent" {
   var student = Student.new(:forgotten_term)
   expect student.play("t1 {elect(1, 2, 3)} c1 u1 t1 {elect(1, 2, 3)}").contains("OK: no term")
