@@ -6,7 +6,7 @@
 ## Rules that must always hold
 1. With every safeguard on, nothing I do gives one term two winners.
 2. The checker reports a failure exactly when a term has had two winners. A stale leader from an earlier term is never one.
-3. A failure is traced to the votes responsible, and no innocent vote is blamed.
+3. A failure is traced to every vote responsible, in every win of its term, and no innocent vote is blamed.
 4. Rewinding restores everything exactly.
 5. Branching never disturbs the original history.
 6. What I save comes back as it was, and saving never loses a history that the file already had.
@@ -28,7 +28,9 @@
 - A failure is two different servers winning one term, at any two moments of a branch, even if the first has crashed or stepped down by then. One server that wins a term twice isn't one.
 - A leader is stale once anyone has won a later term, even if that winner has crashed.
 - If several terms are broken in one branch, the checker reports the one that broke first. A failure outranks a scare, but a stale leader's card still says that it's stale.
-- The votes responsible are both votes of a voter that backed both winners in the term, a vote from another term, and each count of a voter that was counted twice. If a winner had too few votes, all of its votes are, including its own.
+- The checker's page lists every win of the broken term up to my step, in order. The board's panel lists those that it has room for, choosing each winner's first win before any repeat, and says how many more there are.
+- Of the votes counted in those wins, the ones responsible are each vote of a voter that backed two different winners in the term, a vote from another term, and each count of a voter that one win counted twice. If a win had too few votes, all of its votes are, including the winner's own. Backing one server twice is innocent, and a vote that no win counted isn't backing a winner.
+- The timeline flags those votes where they were cast, and Enter on the checker's page rewinds to the last. For a voter that backed different winners, the page retells what it did from its first such vote to its last.
 - The first lesson is won by a stale leader, and the others by a failure, and each challenge asks for just that. A lesson stays won if that happened at any moment of any branch.
 - Messages are copies if they have the same kind, sender, receiver and term, and were sent at the same step. Delivering any copy is the same move as delivering another, and so it is for dropping and for duplicating. It's recorded as a move on the first copy, so that's the one that a rewind selects.
 - A move from the past that some branch already has follows that branch, staying on mine if that one does, and there's nothing new to save. Branches can't be deleted: to start afresh, name another file.

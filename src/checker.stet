@@ -6,8 +6,9 @@ import ./server { Ballot, Name }
 
 part proofs/checker
 
-// Two servers won the same term.
-pub data Failure { first: Win, second: Win }
+// Every win, in order, of a term that different servers have won.
+pub type Failure { pub readonly term: Int, pub readonly wins: List<Win> }
+  claim has_rivals(@wins) and every win in @wins { win.term == @term }
 
 // The `stale` servers still lead terms from before the one that was won in `latest`.
 pub data Scare { stale: List<Name>, latest: Win }
@@ -15,26 +16,18 @@ pub data Scare { stale: List<Name>, latest: Win }
 pub type Verdict = calm | scare(Scare) | failure(Failure)
 
 pub type Fault =
-  // One voter backed both winners in the term.
-  | double_vote(for_first: Ballot, for_second: Ballot)
+  | double_vote(voter: Name)  // It backed different winners in the term.
   | wrong_term(winner: Name, Ballot)
   | counted_twice(winner: Name, Ballot, again: Ballot)
   | too_few(Win)
 
 pub fn verdict(state: Cluster) -> Verdict {
   claim (result is :failure(_)) == has_rivals(state.wins)
-  claim if result is :failure(found) {
-    state.wins.has(found.first)
-      and state.wins.has(found.second)
-      and found.first.term == found.second.term
-      and found.first.winner != found.second.winner
-  }
 
-  // It's the failure that happened first.
+  // It's the term that broke first, with all of its wins so far.
   claim if result is :failure(found) {
-    any at, win in state.wins {
-      win == found.second and state.wins[..at].has(found.first) and not has_rivals(state.wins[..at])
-    }
+    broke_first(found.term, state.wins)
+      and found.wins == state.wins.filter(win => win.term == found.term)
   }
 
   // Short of a failure, it's a scare exactly when some leader is stale.
@@ -54,7 +47,10 @@ pub fn verdict(state: Cluster) -> Verdict {
     }
   }
 
-  if first_failure(state.wins) is some(found) { return :failure(found) }
+  if first_broken_term(state.wins) is some(term) {
+    return :failure(Failure { term, wins: state.wins.filter(win => win.term == term) })
+  }
+
   if scare_in(state) is some(found) { :scare(found) } else { :calm }
 }
 
@@ -62,6 +58,15 @@ pub fn verdict(state: Cluster) -> Verdict {
 pub spec fn has_rivals(wins: [Win]) -> Bool {
   any a in wins {
     any b in wins { a.term == b.term and a.winner != b.winner }
+  }
+}
+
+// A second server won this term before that had happened to any other.
+pub spec fn broke_first(term: Int, wins: [Win]) -> Bool {
+  any at, win in wins {
+    win.term == term
+      and (any earlier in wins[..at] { earlier.term == term and earlier.winner != win.winner })
+      and not has_rivals(wins[..at])
   }
 }
 
@@ -106,22 +111,21 @@ pub proof fn fails_just_for_two_leaders(tried: History) {
     history.record_is_true(tried.missing, tried.past(), name, term)
   }
 
-  if verdict(tried.now()) is :failure(found) {
-    prove history.has_led(tried.missing, tried.past(), found.first.winner, found.first.term)
-    prove history.has_led(tried.missing, tried.past(), found.second.winner, found.first.term)
+  prove every win in tried.now().wins {
+    history.has_led(tried.missing, tried.past(), win.winner, win.term)
   }
 }
 
 // The blame is judged by the whole record of wins, and not by those that a failure picks from it.
 pub proof fn blames_just_those_responsible(state: Cluster, ballot: Ballot) {
   claim if verdict(state) is :failure(found) {
-    verdict(state).blamed().has(ballot) == is_to_blame(ballot, state.wins, found.first.term)
+    verdict(state).blamed().has(ballot) == is_responsible(ballot, state.wins, found.term)
   }
 }
 
 // A vote is responsible if it helped a win of the broken term, and either shouldn't have counted or
 // wasn't enough. This doesn't mention faults, so that a slip in those can't hide here.
-pub spec fn is_to_blame(ballot: Ballot, wins: [Win], term: Int) -> Bool {
+pub spec fn is_responsible(ballot: Ballot, wins: [Win], term: Int) -> Bool {
   any win in wins {
     win.term == term and any at, counted in win.ballots {
       counted == ballot
@@ -140,11 +144,16 @@ pub spec fn has_backed(voter: Name, win: Win) -> Bool {
   any ballot in win.ballots { ballot.voter == voter and ballot.term == win.term }
 }
 
-// Returns the failure that happened first.
-fn first_failure(wins: [Win]) -> Failure? {
-  for at, second in wins {
-    rival = wins[..at].first_where(win => win.term == second.term and win.winner != second.winner)
-    if rival is some(first) { return Failure { first, second } }
+fn first_broken_term(wins: [Win]) -> Int? {
+  claim match result {
+    some(term) => broke_first(term, wins)
+    none => not has_rivals(wins)
+  }
+
+  for at, win in wins {
+    if wins[..at].any(other => other.term == win.term and other.winner != win.winner) {
+      return win.term
+    }
   }
 
   none
@@ -162,33 +171,86 @@ pub fn scare_in(state: Cluster) -> Scare? {
   if stale.is_empty() { none } else { Scare { stale, latest } }
 }
 
+// The different winners that counted a vote that this voter cast in the term.
+pub fn Failure.backed_by(self, voter: Name) -> List<Name> {
+  claim every name: Name {
+    result.has(name) == any win in @wins { win.winner == name and has_backed(voter, win) }
+  }
+
+  claim (result.size > 1) == has_backed_rivals(voter, @wins)
+
+  var winners = List<Name>()
+  for win in @wins {
+    if win.ballots.any(ballot => ballot.voter == voter and ballot.term == @term) {
+      winners.push_unique(win.winner)
+    }
+  }
+
+  winners
+}
+
+// The votes that this voter cast in the term, and that were counted in its wins.
+pub fn Failure.votes_of(self, voter: Name) -> List<Ballot> {
+  claim every ballot: Ballot { result.has(ballot) == is_vote_of(voter, ballot, self) }
+
+  var votes = List<Ballot>()
+  for win in @wins {
+    for ballot in win.ballots {
+      if ballot.voter == voter and ballot.term == @term { votes.push(ballot) }
+    }
+  }
+
+  votes
+}
+
+spec fn is_vote_of(voter: Name, ballot: Ballot, found: Failure) -> Bool {
+  ballot.voter == voter
+    and ballot.term == found.term
+    and any win in found.wins { win.ballots.has(ballot) }
+}
+
 // Two honest majorities of five can't be for different winners, so there's always something to
 // find.
 pub fn Failure.faults(self) -> List<Fault> {
   claim not result.is_empty()
   claim every fault: Fault { result.has(fault) == is_true_of(self, fault) }
 
-  double_votes(@first, @second) + miscounts(@first) + miscounts(@second)
+  proof honest_rivals_share_a_voter(@wins, @term)
+  @double_votes() + @wins.flat_map(win => miscounts(win))
+}
+
+fn Failure.double_votes(self) -> List<Fault> {
+  claim every fault in result {
+    fault is :double_vote(voter) and has_backed_rivals(voter, @wins)
+  }
+
+  claim every voter: Name {
+    if has_backed_rivals(voter, @wins) { result.has(:double_vote(voter)) }
+  }
+
+  voters_in(@wins)
+    .filter(voter => @backed_by(voter).size > 1)
+    .map(voter => Fault.double_vote(voter))
 }
 
 pub spec fn is_true_of(found: Failure, fault: Fault) -> Bool {
   match fault {
-    :double_vote(a, b) => is_double_vote(found.first, found.second, a, b)
-    else => is_miscount(found.first, fault) or is_miscount(found.second, fault)
+    :double_vote(voter) => has_backed_rivals(voter, found.wins)
+    else => any win in found.wins { is_miscount(win, fault) }
   }
 }
 
-spec fn is_double_vote(first: Win, second: Win, a: Ballot, b: Ballot) -> Bool {
-  first.ballots.has(a)
-    and second.ballots.has(b)
-    and a.voter == b.voter
-    and a.term == first.term
-    and b.term == second.term
+pub spec fn has_backed_rivals(voter: Name, wins: [Win]) -> Bool {
+  any a in wins {
+    any b in wins {
+      a.winner != b.winner and has_backed(voter, a) and has_backed(voter, b)
+    }
+  }
 }
 
 spec fn is_miscount(win: Win, fault: Fault) -> Bool {
   match fault {
-    :double_vote(_, _) => false
+    :double_vote(_) => false
     :wrong_term(winner, ballot) =>
       winner == win.winner and win.ballots.has(ballot) and ballot.term != win.term
     :counted_twice(winner, a, b) => winner == win.winner
@@ -198,27 +260,18 @@ spec fn is_miscount(win: Win, fault: Fault) -> Bool {
   }
 }
 
-fn double_votes(first: Win, second: Win) -> List<Fault> {
-  claim every fault in result {
-    fault is :double_vote(a, b) and is_double_vote(first, second, a, b)
+// Each voter once, in the order that these wins list them.
+fn voters_in(wins: [Win]) -> List<Name> {
+  claim every win in wins {
+    every ballot in win.ballots { result.has(ballot.voter) }
   }
 
-  claim every a in first.ballots {
-    every b in second.ballots {
-      if is_double_vote(first, second, a, b) { result.has(:double_vote(a, b)) }
-    }
+  var voters = List<Name>()
+  for win in wins {
+    for ballot in win.ballots { voters.push_unique(ballot.voter) }
   }
 
-  var faults = List<Fault>()
-  for a in first.ballots {
-    for b in second.ballots {
-      if a.voter == b.voter and a.term == first.term and b.term == second.term {
-        faults.push(:double_vote(a, b))
-      }
-    }
-  }
-
-  faults
+  voters
 }
 
 spec fn is_honest(win: Win) -> Bool {
@@ -253,9 +306,7 @@ fn miscounts(win: Win) -> List<Fault> {
 pub fn Verdict.blamed(self) -> List<Ballot> {
   claim if self is :failure(found) {
     every ballot: Ballot {
-      result.has(ballot)
-        == (is_responsible(ballot, found.first, found.second)
-          or is_responsible(ballot, found.second, found.first))
+      result.has(ballot) == is_responsible(ballot, found.wins, found.term)
     }
   }
 
@@ -263,40 +314,22 @@ pub fn Verdict.blamed(self) -> List<Ballot> {
 
   :failure(found) = self else return []
   faults = found.faults()
-  blamed = faults.flat_map(fault => fault.ballots())
+  blamed = faults.flat_map(fault => found.ballots_in(fault))
   prove every ballot: Ballot {
-    if is_responsible(ballot, found.first, found.second)
-        or is_responsible(ballot, found.second, found.first) {
-      is_explained(found, ballot)
-    }
+    is_responsible(ballot, found.wins, found.term) == is_explained(found, ballot)
   } by {
-    // The reason is the same for either winner's votes.
-    has_fault(found, found.first, found.second, ballot)
-    has_fault(found, found.second, found.first, ballot)
+    has_fault(found, ballot)
   }
 
   blamed
 }
 
-// A vote is responsible if it helped `win`, and either shouldn't have counted or wasn't enough.
-// This doesn't mention faults, so that a slip in those can't hide here.
-pub spec fn is_responsible(ballot: Ballot, win: Win, rival: Win) -> Bool {
-  any at, counted in win.ballots {
-    counted == ballot
-      and (win.ballots.size * 2 < 5
-        or ballot.term != win.term
-        or (any other_at, other in win.ballots { other_at != at and other.voter == ballot.voter })
-        or (any other in rival.ballots {
-          other.voter == ballot.voter and other.term == rival.term
-        }))
-  }
-}
+fn Failure.ballots_in(self, fault: Fault) -> List<Ballot> {
+  claim every ballot: Ballot { result.has(ballot) == involves(self, fault, ballot) }
 
-fn Fault.ballots(self) -> List<Ballot> {
-  claim every ballot: Ballot { result.has(ballot) == involves(self, ballot) }
-
-  match self {
-    :double_vote(a, b) | :counted_twice(_, a, b) => [a, b]
+  match fault {
+    :double_vote(voter) => @votes_of(voter)
+    :counted_twice(_, a, b) => [a, b]
     :wrong_term(_, ballot) => [ballot]
     :too_few(win) => win.ballots
   }

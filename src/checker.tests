@@ -37,15 +37,16 @@ test "of two broken terms, the one that broke first is reported" {
   // S4's vote for S5 in term 1 is held back until term 2 has had two winners.
   state = played("t1 t5 r12 v21 r54 t2 t4 r23 v32 r41 v14 v45", :majority)
   expect state.wins.map(win => win.term) == [1, 2, 2, 1]
-  expect verdict(state) is :failure(found) and found.first.winner == :s2 and found.second.step == 11
+  expect verdict(state) is :failure(found)
+    and found.wins.map(win => (win.winner, win.step)) == [(Name.s2, 9), (:s4, 11)]
 }
 
 test "a forgotten vote is traced to the voter that forgot" {
-  expect faults_after("t1 t5 r12 r13 v21 v31 c3 u3 r53 r54 v35 v45", :saved_vote) == [
-    :double_vote(
-      Ballot { voter: :s3, term: 1, cast_at: 4, counted_at: 6 },
-      Ballot { voter: :s3, term: 1, cast_at: 9, counted_at: 11 },
-    ),
+  found = verdict(played("t1 t5 r12 r13 v21 v31 c3 u3 r53 r54 v35 v45", :saved_vote))
+  expect found is :failure(failure) and failure.faults() == [:double_vote(:s3)]
+  expect found.blamed() == [
+    Ballot { voter: :s3, term: 1, cast_at: 4, counted_at: 6 },
+    Ballot { voter: :s3, term: 1, cast_at: 9, counted_at: 11 },
   ]
 }
 
@@ -70,7 +71,7 @@ test "a voter in both tallies isn't blamed for an honest vote in another term" {
 
 test "every voter that backed both winners is traced" {
   faults = faults_after("t1 t5 r12 r13 v21 v31 r52 r53 v25 v35", :one_vote)
-  expect faults is [:double_vote(a, _), :double_vote(b, _)] and (a.voter, b.voter) == (:s2, :s3)
+  expect faults == [:double_vote(:s2), :double_vote(:s3)]
 }
 
 test "both winners' miscounts are traced" {
@@ -94,6 +95,12 @@ test blamed_after {
   "t1 r12 v21 t5 t5 xr54 r54 v45", :majority                              => ""
 }
 
+test "a later win's miscounts are blamed too" {
+  // S2 and S3 vote for S1, S4 and S5 in terms 1, 2 and 3, and each of those counts them in term 3.
+  script = "t1 r12 r13 t4 t4 R42 R43 t5 t5 t5 R52 R53 t1 t1 t4 v25 v35 v21 v31 v24 v34"
+  expect blamed_after(script, :current_votes) == "S2@18 S3@19 S2@20 S3@21"
+}
+
 // Whether the voter really gave this vote at the step that the ballot names.
 fn was_cast(ballot: Ballot, winner: Name, events: [Event]) -> Bool {
   event = events[ballot.cast_at - 1]
@@ -108,7 +115,7 @@ fn was_cast(ballot: Ballot, winner: Name, events: [Event]) -> Bool {
 
 fn is_expected(fault: Fault, missing: Safeguard) -> Bool {
   match missing {
-    :one_vote | :saved_vote | :own_vote | :kept_vote | :saved_term => fault is :double_vote(_, _)
+    :one_vote | :saved_vote | :own_vote | :kept_vote | :saved_term => fault is :double_vote(_)
     :majority => fault is :too_few(_)
     :distinct_voters => fault is :counted_twice(_, _, _)
     :current_votes => fault is :wrong_term(_, _)

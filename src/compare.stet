@@ -67,7 +67,7 @@ fn brief_headline(verdict: Verdict) -> Run {
   text = match verdict {
     :calm => "OK"
     :scare(_) => "Harmless scare"
-    :failure(found) => "FAILURE in term {found.first.term}"
+    :failure(found) => "FAILURE in term {found.term}"
   }
 
   run(text, findings.headline(verdict).style)

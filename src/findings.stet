@@ -18,7 +18,7 @@ pub fn headline(verdict: Verdict) -> Run {
   match verdict {
     :calm => run("OK: no term has two winners", styles.good)
     :scare(_) => run("Harmless: a stale leader", styles.stale)
-    :failure(found) => run("FAILURE: two winners of term {found.first.term}", styles.bad)
+    :failure(found) => run("FAILURE: two winners of term {found.term}", styles.bad)
   }
 }
 
@@ -35,14 +35,35 @@ pub fn panel(state: Cluster, verdict: Verdict) {
         ui.text("{brief_scare_summary(state, found)} Different terms are allowed.")
         styles.key_row([("w", "says why")])
       }
-      :failure(found) => {
-        win_row(found.first, verdict.blamed())
-        win_row(found.second, verdict.blamed())
-        ui.label(fault_summary(found.faults()[0]))
-        styles.key_row([("w", "traces the votes")])
-      }
+      :failure(found) => ui.with_size((_, rows) => brief_trace(found, verdict.blamed(), rows))
     }
   })
+}
+
+fn brief_trace(found: Failure, blamed: [Ballot], rows: Size) {
+  shown = wins_to_show(found.wins, room: max(rows - 2, 0))
+  for win in shown { win_row(win, blamed) }
+  ui.label(fault_summary(found.faults()[0]))
+
+  left_out = found.wins.size - shown.size
+  ui.row(() => {
+    if left_out > 0 { ui.label("{left_out.with_noun("more win", "more wins")}: ") }
+    styles.key_row([("w", "traces the votes")])
+  })
+}
+
+// Each winner's first win gets room before any repeat does, so that the rivals are in view.
+fn wins_to_show(wins: [Win], room: Size) -> List<Win> {
+  var firsts = List<Win>(), repeats = List<Win>()
+  for win in wins {
+    if not firsts.any(first => first.winner == win.winner) {
+      firsts.push(win)
+    } else if repeats.size < room {
+      repeats.push(win)
+    }
+  }
+
+  (firsts + repeats).first_items(room).sorted_by(win => win.step)
 }
 
 fn win_row(win: Win, blamed: [Ballot]) {
@@ -72,7 +93,7 @@ fn brief_scare_summary(state: Cluster, found: Scare) -> Text {
 
 fn fault_summary(fault: Fault) -> Text {
   match fault {
-    :double_vote(vote, _) => "{vote.voter.label} voted for both."
+    :double_vote(voter) => "{voter.label} voted for both."
     :wrong_term(winner, vote) => "{winner.label} counted a vote from term {vote.term}."
     :counted_twice(winner, vote, _) => "{winner.label} counted {vote.voter.label} twice."
     :too_few(win) => "{win.winner.label} had only {win.ballots.size} votes of 5."
@@ -83,16 +104,16 @@ pub fn page(edit app: App) {
   replayed = history.replay(app.history().missing, app.history().past())
   verdict = checker.verdict(replayed.state)
   ui.panel("The checker at step {replayed.state.step}", height: :fill, padding: (1, 0), () => {
-    ui.scroll("trace", () => ui.column(gap: 1, () => {
-      ui.styled_text([headline(verdict)])
-      match verdict {
-        :calm => ui.text(
+    match verdict {
+      :calm => prose(
+        verdict,
+        () => ui.text(
           "The checker keeps a record of every win in this branch, which no crash erases. It reports a failure as soon as two servers have won the same term. A split vote, or a term that nobody wins, is fine."
-        )
-        :scare(found) => explain_scare(replayed.state, found)
-        :failure(found) => explain_failure(found, replayed.events)
-      }
-    }))
+        ),
+      )
+      :scare(found) => prose(verdict, () => explain_scare(replayed.state, found))
+      :failure(found) => explain_failure(found, verdict, replayed.events)
+    }
   })
 
   if verdict.blamed().map(ballot => ballot.cast_at).max() is some(step) {
@@ -108,6 +129,13 @@ pub fn page(edit app: App) {
   } else {
     styles.key_row([("Esc", "back")])
   }
+}
+
+fn prose(verdict: Verdict, paragraphs: fn()) {
+  ui.scroll("prose", () => ui.column(gap: 1, () => {
+    ui.styled_text([headline(verdict)])
+    paragraphs()
+  }))
 }
 
 fn explain_scare(state: Cluster, found: Scare) {
@@ -129,15 +157,25 @@ fn explain_scare(state: Cluster, found: Scare) {
   ui.text("To end the scare, deliver it any message from the later term. It will step down.")
 }
 
-fn explain_failure(found: Failure, events: [Event]) {
-  blamed = Verdict.failure(found).blamed()
-  for win in [found.first, found.second] { ui.column(() => list_votes(win, blamed)) }
+// A trace may run to thousands of rows, so only the pieces that are in view are put into words.
+type Piece = headline | gap | votes(of_win: Size) | summary(Fault) | retold(step: Int)
+
+fn explain_failure(found: Failure, verdict: Verdict, events: [Event]) {
+  var pieces: List<Piece> = [:headline]
+  for at in 0..found.wins.size { pieces.extend([Piece.gap, :votes(at)]) }
   for fault in found.faults() {
-    ui.column(() => {
-      ui.text(fault_summary(fault), style: styles.bad)
-      explain_fault(fault, events)
-    })
+    pieces.extend([Piece.gap, :summary(fault)])
+    for step in steps_of(fault, found, events) { pieces.push(:retold(step)) }
   }
+
+  blamed = verdict.blamed()
+  ui.scroll_list("trace", pieces.size, at => match pieces[at] {
+    :headline => ui.styled_text([headline(verdict)])
+    :gap => ui.label("")
+    :votes(of_win) => list_votes(found.wins[of_win], blamed)
+    :summary(fault) => ui.text(fault_summary(fault), style: styles.bad)
+    :retold(step) => retell(step, events)
+  })
 }
 
 fn list_votes(win: Win, blamed: [Ballot]) {
@@ -152,19 +190,24 @@ fn list_votes(win: Win, blamed: [Ballot]) {
   }
 }
 
-// Retells the steps that matter.
-fn explain_fault(fault: Fault, events: [Event]) {
+// The steps that it took to make this fault.
+fn steps_of(fault: Fault, found: Failure, events: [Event]) -> List<Int> {
   match fault {
-    :double_vote(a, b) => for step in min(a.cast_at, b.cast_at)..=max(a.cast_at, b.cast_at) {
-      event = events[step - 1]
-      is_networks_doing = event.what is :dropped(_) | :duplicated(_)
-      if event.subject == a.voter and not is_networks_doing { retell(step, events) }
+    :double_vote(voter) => {
+      cast = found.votes_of(voter).map(vote => vote.cast_at)
+      (some(first), some(last)) = (cast.min(), cast.max()) else panic("it voted at least twice")
+      var steps = List<Int>()
+      for step in first..=last {
+        event = events[step - 1]
+        is_networks_doing = event.what is :dropped(_) | :duplicated(_)
+        if event.subject == voter and not is_networks_doing { steps.push(step) }
+      }
+
+      steps
     }
-    :wrong_term(_, vote) => for step in [vote.cast_at, vote.counted_at] { retell(step, events) }
-    :counted_twice(_, vote, again) => for step in [vote.counted_at, again.counted_at] {
-      retell(step, events)
-    }
-    :too_few(win) => retell(win.step, events)
+    :wrong_term(_, vote) => [vote.cast_at, vote.counted_at]
+    :counted_twice(_, vote, again) => [vote.counted_at, again.counted_at]
+    :too_few(win) => [win.step]
   }
 }
 

@@ -3,7 +3,7 @@ import extra/tui { Color }
 import ./lessons { Lesson }
 import ./scripts { chosen_move, elect, parse_move }
 import ./server { Message, Name }
-import ./student { Student, down, escape, home, left, up }
+import ./student { Student, down, end, escape, home, left, up }
 
 const forgotten_vote = "t1 t5 r12 r13 v21 v31 c3 u3 r53 r54 v35 v45"
 
@@ -118,7 +118,7 @@ test "the panel, the timeline and the trace all mark just the votes that the che
     (board, trace) = (student.press(""), student.press("w"))
 
     expect flags_on(board) == Set.of(blamed.map(it => (it.voter, it.cast_at)))
-    for win in [found.first, found.second] {
+    for win in found.wins {
       voters = win.ballots.map(it => "{it.voter.label}{if blamed.has(it) { "!" } else { "" }}")
       expect board.contains(
         "{win.winner.label} won t{win.term} at {win.step}: {voters.join(" ")}  "
@@ -262,14 +262,39 @@ test "however often a term is won, each win is listed and just its double votes 
     expect shown.wins == wins.map(win => win.step) and shown.blamed == blamed
     expect blamed.all(step => shown.retold.has(step))
 
-    student.session.resize((400, 24))
-    expect flagged_steps(student.press("")) == blamed
+    student.session.resize((400, 24 + rng.below(4)))
+    board = student.press("")
+    expect flagged_steps(board) == blamed
+
+    left_out = wins.count(win => not board.contains("won t{win.term} at {win.step}:"))
+    expect board.contains(" {left_out} more win") == (left_out > 0)
     _ = student.press("w\r")
     expect blamed.last() == Int(student.app.history().step)
     most_wins = max(most_wins, wins.size)
   }
 
   expect most_wins >= 5
+}
+
+test "the panel lists the wins that it has room for, rivals first, and counts the rest" {
+  var student = Student.new(:forgotten_term)
+  _ = student.play("t1 {elect(1, 2, 3)} c1 u1 t1 {elect(1, 4, 5)}")
+  small = student.play("c2 u2 c4 u4 c5 u5 t2 {elect(2, 4, 5)}")
+  expect small.contains("S1 won t1 at 5: S1 S2! S3 ") and small.contains("at 23: S2! S4! S5!")
+  expect small.contains("1 more win: w traces the votes") and not small.contains("…")
+
+  student.session.resize((80, 25))
+  tall = student.press("")
+  expect tall.lines()[10].contains("S1 won t1 at 12: S1 S4! S5!") and not tall.contains("more win")
+}
+
+test "a trace that's longer than the screen scrolls, a row at a time, to its end" {
+  var student = Student.new(:forgotten_term)
+  _ = student.play("t1 {elect(1, 2, 3)} c1 u1 t1 {elect(1, 4, 5)}")
+  _ = student.play("c2 u2 c4 u4 c5 u5 t2 {elect(2, 4, 5)}")
+  top = student.press("w")
+  expect prose_of(student.press(down.repeat(3)).lines()[1]).starts_with("S1's vote in term 1")
+  expect student.press(end).contains("21. S5 gets S2's request") and student.press(home) == top
 }
 
 test "backing one server twice is innocent" {

@@ -1,49 +1,83 @@
-// Why the votes that the faults name are all of those that are responsible.
+// Why the votes that the faults name are just those that are responsible, and why there's
+// always a fault.
 part of checker
 
-spec fn involves(fault: Fault, ballot: Ballot) -> Bool {
+spec fn involves(found: Failure, fault: Fault, ballot: Ballot) -> Bool {
   match fault {
-    :double_vote(a, b) | :counted_twice(_, a, b) => ballot == a or ballot == b
+    :double_vote(voter) => is_vote_of(voter, ballot, found)
+    :counted_twice(_, a, b) => ballot == a or ballot == b
     :wrong_term(_, counted) => ballot == counted
     :too_few(win) => win.ballots.has(ballot)
   }
 }
 
 spec fn is_explained(found: Failure, ballot: Ballot) -> Bool {
-  any fault: Fault { is_true_of(found, fault) and involves(fault, ballot) }
+  any fault: Fault { is_true_of(found, fault) and involves(found, fault, ballot) }
 }
 
 proof fn explains(found: Failure, ballot: Ballot, fault: Fault) {
-  claim if is_true_of(found, fault) and involves(fault, ballot) { is_explained(found, ballot) }
+  claim if is_true_of(found, fault) and involves(found, fault, ballot) {
+    is_explained(found, ballot)
+  }
 }
 
-proof fn has_fault(found: Failure, win: Win, rival: Win, ballot: Ballot) {
-  require (win, rival) == (found.first, found.second) or (win, rival) == (found.second, found.first)
+proof fn has_fault(found: Failure, ballot: Ballot) {
+  claim is_responsible(ballot, found.wins, found.term) == is_explained(found, ballot)
 
-  claim if is_responsible(ballot, win, rival) { is_explained(found, ballot) }
-
-  explains(found, ballot, :too_few(win))
-  explains(found, ballot, :wrong_term(win.winner, ballot))
-  prove every other in rival.ballots {
-    if win.ballots.has(ballot)
-        and ballot.term == win.term
-        and other.voter == ballot.voter
-        and other.term == rival.term {
+  explains(found, ballot, :double_vote(ballot.voter))
+  prove every win in found.wins {
+    if win.ballots.has(ballot) and (win.ballots.size * 2 < 5 or ballot.term != win.term) {
       is_explained(found, ballot)
     }
   } by {
-    explains(found, ballot, :double_vote(ballot, other))
-    explains(found, ballot, :double_vote(other, ballot))
+    explains(found, ballot, :too_few(win))
+    explains(found, ballot, :wrong_term(win.winner, ballot))
   }
 
-  prove every at, counted in win.ballots {
-    every other_at, other in win.ballots {
-      if counted == ballot and other_at != at and other.voter == ballot.voter {
-        is_explained(found, ballot)
+  prove every win in found.wins {
+    every at, counted in win.ballots {
+      every other_at, other in win.ballots {
+        if counted == ballot and other_at != at and other.voter == ballot.voter {
+          is_explained(found, ballot)
+        }
       }
     }
   } by {
     explains(found, ballot, :counted_twice(win.winner, ballot, other))
     explains(found, ballot, :counted_twice(win.winner, other, ballot))
+  }
+}
+
+proof fn honest_rivals_share_a_voter(wins: [Win], term: Int) {
+  require has_rivals(wins), every win in wins { win.term == term }
+
+  claim if every win in wins { is_honest(win) } {
+    any voter: Name { has_backed_rivals(voter, wins) }
+  }
+
+  prove every a in wins {
+    every b in wins {
+      if a.winner != b.winner and is_honest(a) and is_honest(b) {
+        any voter: Name { has_backed_rivals(voter, wins) }
+      }
+    }
+  } by {
+    share_a_voter(a, b)
+  }
+}
+
+proof fn share_a_voter(a: Win, b: Win) {
+  claim if is_honest(a) and is_honest(b) {
+    any voter: Name { has_backed(voter, a) and has_backed(voter, b) }
+  }
+
+  if is_honest(a) and is_honest(b) {
+    prove every at in 0..3 {
+      has_backed(a.ballots[at].voter, a) and has_backed(b.ballots[at].voter, b)
+    }
+
+    prove [a.ballots[0].voter, a.ballots[1].voter, a.ballots[2].voter].any(voter => {
+      voter == b.ballots[0].voter or voter == b.ballots[1].voter or voter == b.ballots[2].voter
+    })
   }
 }
