@@ -305,6 +305,29 @@ test "backing one server twice is innocent" {
     == Trace { wins: [5, 12, 19], blamed: [3, 10, 15], retold: [3, 10, 13, 14, 15] }
 }
 
+test "a third winner is counted wherever the headline is, and traced" {
+  var student = Student.new(:generous_voter)
+  board = student.play("t1 t4 t5 {elect(1, 2, 3)} {elect(4, 2, 3)} {elect(5, 2, 3)}")
+  three = "FAILURE: three winners of term 1"
+  expect board.contains("step 15 of 15") and board.contains(three) and board.contains("1 more win")
+  expect board.contains("S2 voted for S1, S4 and S5.")
+  expect flagged_steps(board) == [4, 5, 8, 9, 12, 13]
+  for keys in ["w", "r{end}"] { expect student.press(keys).contains(three) }
+
+  whole = student.read_trace()
+  expect whole.wins == [7, 11, 15] and whole.blamed == [4, 5, 8, 9, 12, 13]
+
+  rewound = student.press("w\r")
+  expect rewound.contains("step 13 of 15") and rewound.contains("FAILURE: two winners of term 1")
+  earlier = student.read_trace()
+  expect earlier.wins == [7, 11] and earlier.blamed == [4, 5, 8, 9]
+
+  _ = student.press(end)
+  later = student.play("t2 {elect(2, 3, 4)}")
+  expect later.contains("so it wins term 2") and later.contains(three)
+  expect student.read_trace() == whole
+}
+
 test "after a rewind, the trace is of that moment and not of the branch's end" {
   var student = Student.new(:forgotten_vote)
   _ = student.play(forgotten_vote)
