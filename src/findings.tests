@@ -328,6 +328,34 @@ test "a third winner is counted wherever the headline is, and traced" {
   expect student.read_trace() == whole
 }
 
+test "on every page, a failure's words count its different winners" {
+  lesson = each(Lesson.generous_voter, Lesson.forgotten_term)
+  var rng = random.new(2), counts = Set<Int>()
+  for _ in 0..100 {
+    var student = after_many_elections(lesson, edit rng)
+    wins = wins_of_broken_term(student.app.history().now().wins)
+    if wins.is_empty() { continue }
+
+    // A second branch gives the comparison something to show.
+    student.app.go_to(0, 0)
+    student.app.play(:crash(:s1))
+    student.app.go_to(0, student.app.history().branches[0].size)
+
+    count = Name.all.count(name => wins.any(win => win.winner == name))
+    expected =
+      "FAILURE: {["two", "three", "four", "five"][count - 2]} winners of term {wins[0].term}"
+    for keys in ["", "w", "b", "r{end}"] {
+      screen = student.press(keys)
+      expect screen.contains(expected) and not screen.contains("…")
+      expect count == 2 or not screen.contains("both")
+    }
+
+    counts.add(count)
+  }
+
+  expect counts == Set.of([2, 3, 4, 5])
+}
+
 test "after a rewind, the trace is of that moment and not of the branch's end" {
   var student = Student.new(:forgotten_vote)
   _ = student.play(forgotten_vote)
