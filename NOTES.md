@@ -28,6 +28,7 @@
 - A failure is two different servers winning one term, at any two moments of a branch, even if the first has crashed or stepped down by then. One server that wins a term twice isn't one.
 - A leader is stale once anyone has won a later term, even if that winner has crashed.
 - If several terms are broken in one branch, the checker reports the one that broke first. A failure outranks a scare, but a stale leader's card still says that it's stale.
+- A failure's headline counts the different servers that have won its term up to that step, from two to five. With more than two, a double vote names the winners that it backed, in place of "both". The list of branches just says "FAILURE in term 1".
 - The checker's page lists every win of the broken term up to my step, in order. The board's panel lists those that it has room for, choosing each winner's first win before any repeat, and says how many more there are.
 - Of the votes counted in those wins, the ones responsible are each vote of a voter that backed two different winners in the term, a vote from another term, and each count of a voter that one win counted twice. If a win had too few votes, all of its votes are, including the winner's own. Backing one server twice is innocent, and a vote that no win counted isn't backing a winner.
 - The timeline flags those votes where they were cast, and Enter on the checker's page rewinds to the last. For a voter that backed different winners, the page retells what it did from its first such vote to its last.

@@ -171,6 +171,13 @@ pub fn scare_in(state: Cluster) -> Scare? {
   if stale.is_empty() { none } else { Scare { stale, latest } }
 }
 
+pub fn Failure.winner_count(self) -> Int {
+  claim result == Name.all.count(name => cluster.has_won(@wins, name, @term))
+  claim 2 <= result <= 5
+
+  Name.all.count(name => @wins.any(win => win.winner == name))
+}
+
 // The different winners that counted a vote that this voter cast in the term.
 pub fn Failure.backed_by(self, voter: Name) -> List<Name> {
   claim every name: Name {

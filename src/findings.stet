@@ -18,7 +18,10 @@ pub fn headline(verdict: Verdict) -> Run {
   match verdict {
     :calm => run("OK: no term has two winners", styles.good)
     :scare(_) => run("Harmless: a stale leader", styles.stale)
-    :failure(found) => run("FAILURE: two winners of term {found.term}", styles.bad)
+    :failure(found) => {
+      count = ["two", "three", "four", "five"][found.winner_count() - 2]
+      run("FAILURE: {count} winners of term {found.term}", styles.bad)
+    }
   }
 }
 
@@ -43,7 +46,7 @@ pub fn panel(state: Cluster, verdict: Verdict) {
 fn brief_trace(found: Failure, blamed: [Ballot], rows: Size) {
   shown = wins_to_show(found.wins, room: max(rows - 2, 0))
   for win in shown { win_row(win, blamed) }
-  ui.label(fault_summary(found.faults()[0]))
+  ui.label(fault_summary(found.faults()[0], found))
 
   left_out = found.wins.size - shown.size
   ui.row(() => {
@@ -91,9 +94,10 @@ fn brief_scare_summary(state: Cluster, found: Scare) -> Text {
   "{leaders} still lead earlier terms, but {found.latest.winner.label} has won term {found.latest.term}."
 }
 
-fn fault_summary(fault: Fault) -> Text {
+fn fault_summary(fault: Fault, found: Failure) -> Text {
   match fault {
-    :double_vote(voter) => "{voter.label} voted for both."
+    :double_vote(voter) if found.winner_count() == 2 => "{voter.label} voted for both."
+    :double_vote(voter) => "{voter.label} voted for {wording.listed(found.backed_by(voter))}."
     :wrong_term(winner, vote) => "{winner.label} counted a vote from term {vote.term}."
     :counted_twice(winner, vote, _) => "{winner.label} counted {vote.voter.label} twice."
     :too_few(win) => "{win.winner.label} had only {win.ballots.size} votes of 5."
@@ -173,7 +177,7 @@ fn explain_failure(found: Failure, verdict: Verdict, events: [Event]) {
     :headline => ui.styled_text([headline(verdict)])
     :gap => ui.label("")
     :votes(of_win) => list_votes(found.wins[of_win], blamed)
-    :summary(fault) => ui.text(fault_summary(fault), style: styles.bad)
+    :summary(fault) => ui.text(fault_summary(fault, found), style: styles.bad)
     :retold(step) => retell(step, events)
   })
 }

@@ -131,7 +131,7 @@ test "the panel, the timeline and the trace all mark just the votes that the che
       }
     }
 
-    expect found.faults().all(fault => trace.contains(fault_summary(fault)))
+    expect found.faults().all(fault => trace.contains(fault_summary(fault, found)))
     _ = student.press("\r")
     expect blamed.map(it => it.cast_at).max() == Int(student.app.history().step)
   }

@@ -122,3 +122,17 @@ pub fn refusal(reason: Refusal) -> Text {
 }
 
 pub fn names(servers: [Name]) -> Text { servers.map(name => name.label).join(" ") }
+
+// As in "S1, S4 and S5".
+pub fn listed(servers: [Name]) -> Text {
+  var text = ""
+  for at, name in servers {
+    if at > 0 {
+      text.add(if at + 1 == servers.size { " and " } else { ", " })
+    }
+
+    text.add(name.label)
+  }
+
+  text
+}
