@@ -1,4 +1,8 @@
+import system { FakeDisk }
+import ./notebook
 import ./student { Student, down, escape, home, up }
+
+with Fs, Disk, FileInfo, FileControl = FakeDisk.new()
 
 test "each lesson is listed, and its whole story fits" {
   lesson = each(Lesson.all)
@@ -47,4 +51,38 @@ test "the first lesson asks for a stale leader, which wins it even if its succes
   expect screen.contains("step 11 of 11") and screen.contains("✓ Lesson won!")
   expect screen.lines().any(row => row.starts_with("│stale ★     t1││down "))
   expect not screen.contains("leader ★")
+}
+
+// In lesson 1, with S5 and the third message picked, and one hint read.
+fn in_the_middle_of_things() -> Student {
+  var student = Student.new()
+  _ = student.press("1t5t{down}{down}h")
+  student
+}
+
+test "Esc or l leaves the list for my own lesson's board, as it was" {
+  var student = in_the_middle_of_things()
+  board = student.press("l{down}{each(escape, "l")}")
+  expect board.contains("Lesson 1:") and board.contains("step 2 of 2") and board.contains("▶ S5")
+  expect student.app.message == 2 and student.press("h").contains("Hint 2 of 3")
+  expect student.press("l{down}\r").contains("Lesson 2:")
+}
+
+test "a save from the list keeps the lesson that I was in" {
+  var student = in_the_middle_of_things()
+  _ = student.press("l{down}sq")
+  expect student.session.has_quit()
+
+  var later = Student { ..Student.new(), app: App.new(notebook.load("unused.json")) }
+  expect later.press("").contains("Lesson 1:")
+}
+
+test "help that was opened from the list closes back to it, with its highlight" {
+  var student = Student { ..Student.new(), app: App.new(none) }
+  list = student.press("{down}{down}")
+  expect list.contains(lessons.challenge(:two_is_enough))
+    and student.press("?").contains("Esc back")
+  expect student.press(each(escape, "?", "l")) == list
+  expect ui.highlighted_text(student.frame()).contains("3  Two is enough")
+  expect student.press("\r").contains("Lesson 3:")
 }
