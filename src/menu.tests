@@ -1,6 +1,7 @@
+import random
 import system { FakeDisk }
 import ./notebook
-import ./student { Student, down, escape, home, up }
+import ./student { Student, down, end, escape, home, left, up }
 
 with Fs, Disk, FileInfo, FileControl = FakeDisk.new()
 
@@ -85,4 +86,32 @@ test "help that was opened from the list closes back to it, with its highlight" 
   expect student.press(each(escape, "?", "l")) == list
   expect ui.highlighted_text(student.frame()).contains("3  Two is enough")
   expect student.press("\r").contains("Lesson 3:")
+}
+
+const highlight_keys: List<Text> = [up, down, home, end, "\x1b[5~", "\x1b[6~"]
+const other_keys: List<Text> = ["l", "l", "l", "?", escape, "b", "w", "r", "s", "h", "t", "3", left]
+
+fn is_the_list(screen: Str) -> Bool { screen.contains("Leader Election Stepper") }
+
+test "short of Enter, all is as it would be if I had never moved the list's highlight" {
+  lesson = each(Lesson.all)
+  var rng = random.new(Int(lesson)), browser = Student.new(lesson), twin = Student.new(lesson)
+  var looks = 0
+  for _ in 0..100 {
+    key = other_keys[rng.below(other_keys.size)]
+    (screen, expected) = (browser.press(key), twin.press(key))
+    expect is_the_list(screen) == is_the_list(expected)
+    if is_the_list(screen) {
+      list = browser.press(highlight_keys[rng.below(highlight_keys.size)])
+      expect browser.press("?{[escape, "?"][rng.below(2)]}") == list
+      looks += 1
+    } else {
+      expect screen == expected
+    }
+
+    expect browser.app.notebook.lesson == lesson
+    expect App { ..browser.app, page: twin.app.page } == twin.app
+  }
+
+  expect looks > 0
 }
