@@ -18,6 +18,7 @@
 12. Looking at a replay changes nothing, and playing on only ever adds to lesson 1.
 13. Giving up changes no other server, and no message.
 14. Giving up is rewound, branched from and saved like any other move.
+15. Looking through the lessons changes nothing until I press Enter.
 
 ## Other rules
 - The protocol is Raft's election with no log: requests, votes, refusals and heartbeats. The network may duplicate a message.
@@ -48,3 +49,5 @@
 - Nothing is saved unasked. `q` asks first if there are unsaved moves, but Ctrl-C (exit code 130) or a signal leaves at once, without saving or asking.
 - A file that's damaged, or isn't this program's, is never overwritten. At the start, the program says why and exits with 1.
 - The program opens at the list of lessons, or where the student left off if the file exists.
+- The list opens with my lesson highlighted, which at a first start is lesson 1. Only Enter changes my lesson, and until then other keys act on the one that I was in. Esc, `l`, or Enter on that lesson returns to its board, with my picked server, picked message and next hint as they were.
+- Help that I opened from the list closes back to it, by Esc, `?` or `l`, with its highlight where it was. Otherwise it closes to the board.

@@ -7,7 +7,14 @@ import ./safe_replay { SafeReplay }
 import ./server { Name }
 import ./wording
 
-pub type Page = board | branches | findings | replay | lessons | help
+// The list's highlight belongs to its page, so it can't be mistaken for the lesson that's open.
+pub type Page =
+  | board
+  | branches
+  | findings
+  | replay
+  | lessons(highlighted: Lesson)
+  | help(list_behind: Lesson?)  // It has the list's highlight, if it was opened from there.
 
 pub data App {
   notebook: Notebook,
@@ -24,7 +31,8 @@ pub data App {
 
 // A newcomer starts at the list of lessons.
 pub fn App.new(saved: Notebook?) -> App {
-  App { notebook: saved else Notebook.new(), page: if saved is none { :lessons } else { :board } }
+  notebook = saved else Notebook.new()
+  App { notebook, page: if saved is none { :lessons(notebook.lesson) } else { :board } }
 }
 
 pub fn App.history(self) -> read History { @notebook.current() }
@@ -32,6 +40,37 @@ pub fn App.history(self) -> read History { @notebook.current() }
 // The key that opens a page also closes it.
 pub fn App.toggle(edit self, page: Page) {
   @page = if @page == page { :board } else { page }
+}
+
+pub fn App.close_page(edit self) {
+  claim self == App { ..old self, page: @page }
+
+  @page = if @page is :help(some(highlighted)) { :lessons(highlighted) } else { :board }
+}
+
+pub fn App.toggle_lessons(edit self) {
+  claim self == App { ..old self, page: @page }
+
+  match @page {
+    :lessons(_) | :help(some(_)) => @close_page()
+    else => @page = :lessons(@notebook.lesson)
+  }
+}
+
+pub fn App.toggle_help(edit self) {
+  claim self == App { ..old self, page: @page }
+
+  match @page {
+    :help(_) => @close_page()
+    :lessons(highlighted) => @page = :help(highlighted)
+    else => @page = :help(none)
+  }
+}
+
+// Choosing the lesson that's already open keeps what was picked in it.
+pub fn App.choose_lesson(edit self, lesson: Lesson) {
+  if lesson != @notebook.lesson { @open_lesson(lesson) }
+  @page = :board
 }
 
 pub fn App.open_lesson(edit self, lesson: Lesson) {

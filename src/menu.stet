@@ -4,24 +4,25 @@ import ./app { App }
 import ./lessons { Lesson }
 import ./styles { run }
 
-pub fn show(edit app: App) {
+pub fn show(edit app: App, highlighted: Lesson) {
+  var lesson = highlighted
   ui.panel("Leader Election Stepper", padding: (1, 0), () => {
     count = Lesson.all.size
-    selected = ui.list("lessons", count, Int(app.notebook.lesson), height: :fixed(count), at => {
+    selected = ui.list("lessons", count, Int(highlighted), height: :fixed(count), at => {
       lesson_row(app, Lesson.all[at])
     })
 
-    if Lesson.all[selected] != app.notebook.lesson { app.open_lesson(Lesson.all[selected]) }
+    lesson = Lesson.all[selected]
   })
 
-  lesson = app.notebook.lesson
+  app.page = :lessons(lesson)
   ui.panel(lesson.title, height: :fill, gap: 1, padding: (1, 0), () => {
     ui.text(lessons.story(lesson))
     ui.text(lessons.challenge(lesson), style: styles.strong)
   })
 
   styles.key_row([("↑↓", "choose"), ("Enter", "play"), ("?", "help"), ("q", "quit")])
-  if ui.is_pressed(:enter) { app.page = :board }
+  if ui.is_pressed(:enter) { app.choose_lesson(lesson) }
 }
 
 fn lesson_row(app: App, lesson: Lesson) {

@@ -21,7 +21,7 @@ test "each lesson keeps its own history and progress" {
   expect student.press("l{down}\r").contains("step 0 of 0")
   rows = student.press("tl").lines().map(row => "{row}")
   expect rows[3].contains("✓ won") and rows[4].contains("begun") and not rows[5].contains("begun")
-  expect student.press("{up}{escape}").contains("step 6 of 6")
+  expect student.press("{up}\r").contains("step 6 of 6")
 }
 
 test "a lesson is still listed as won after a rewind" {
@@ -67,6 +67,12 @@ test "Esc or l leaves the list for my own lesson's board, as it was" {
   expect board.contains("Lesson 1:") and board.contains("step 2 of 2") and board.contains("▶ S5")
   expect student.app.message == 2 and student.press("h").contains("Hint 2 of 3")
   expect student.press("l{down}\r").contains("Lesson 2:")
+}
+
+test "Enter on my own lesson keeps my picks, and the list opens there again" {
+  var student = in_the_middle_of_things()
+  expect student.press("l{down}{up}\r").contains("▶ S5") and student.app.message == 2
+  expect student.press("l{down}{escape}l").contains(lessons.challenge(:warm_up))
 }
 
 test "a save from the list keeps the lesson that I was in" {

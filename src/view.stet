@@ -69,14 +69,14 @@ fn page(edit app: App) {
     :branches => compare.show(edit app)
     :findings => findings.page(edit app)
     :replay => replay_page.show(edit app)
-    :lessons => menu.show(edit app)
-    :help => help.show()
+    :lessons(highlighted) => menu.show(edit app, highlighted)
+    :help(_) => help.show()
   }
 
-  if ui.is_pressed(:escape) { app.page = :board }
+  if ui.is_pressed(:escape) { app.close_page() }
   if ui.is_pressed(:char('b')) { app.toggle_branches() }
   if ui.is_pressed(:char('w')) { app.toggle(:findings) }
   if ui.is_pressed(:char('r')) { app.toggle_replay() }
-  if ui.is_pressed(:char('l')) { app.toggle(:lessons) }
-  if ui.is_pressed(:char('?')) { app.toggle(:help) }
+  if ui.is_pressed(:char('l')) { app.toggle_lessons() }
+  if ui.is_pressed(:char('?')) { app.toggle_help() }
 }
