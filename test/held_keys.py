@@ -1,9 +1,10 @@
 #!/usr/bin/env python3
-"""A key's work depends on how many moves a branch has, and hardly on which keys were held."""
+"""A key's work depends on how many moves a branch has, and hardly on which moves they are."""
 import fcntl
 import json
 import os
 import pty
+import random
 import select
 import struct
 import subprocess
@@ -31,6 +32,28 @@ branches = {
     "duplicate the first": flood + [{"duplicate": 0}] * count,
     "duplicate the last": flood + [{"duplicate": 4 * count - 1 + done} for done in range(count)],
 }
+
+
+def taken(kinds, pick):
+    """The flood, and then as many moves on messages. `pick` is given how many are in flight."""
+    moves, size = [], 4 * count
+    for _ in range(count):
+        kind = draw.choice(kinds)
+        moves.append({kind: pick(size)})
+        # This leaves out the answers to what's delivered, so it's never too high.
+        size += 1 if kind == "duplicate" else -1
+    return flood + moves
+
+
+draw = random.Random(1)
+for kinds in (["deliver"], ["drop"], ["duplicate"], ["deliver", "drop", "duplicate"]):
+    place = draw.uniform(0.1, 0.9)
+    name = " or ".join(kinds)
+    branches[f"{name} at {place:.0%}"] = taken(kinds, lambda size: int(size * place))
+    branches[f"{name} anywhere"] = taken(kinds, draw.randrange)
+branches["pile up copies, and duplicate among them"] = flood[:1] + [
+    {"duplicate": draw.randrange(4 + done)} for done in range(2 * count)
+]
 
 
 def work(moves):
