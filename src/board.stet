@@ -148,7 +148,7 @@ fn messages(edit app: App, state: Cluster) {
     }
 
     app.message =
-      ui.list("messages", count, app.message, at => message_row(state, state.in_flight[at]))
+      ui.list("messages", count, app.message, at => message_row(state, state.in_flight.message(at)))
   })
 }
 

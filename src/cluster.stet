@@ -1,6 +1,7 @@
 // The five servers and the network between them. Nothing happens here until the student makes a
 // move, and the same moves always have the same result.
 import json { Json }
+import ./in_flight { InFlight }
 import ./server { Ballot, Kind, Message, Name, Reaction, Role, Safeguard, Server }
 
 part real_votes, proofs/cluster
@@ -39,8 +40,7 @@ pub type Cluster {
   pub readonly missing: Safeguard?,
   pub readonly step: Int = 0,  // How many moves have been made.
   pub readonly servers: [Server; 5],
-  // Every key replays the moves, so taking a message mustn't shift all of those behind it.
-  pub readonly in_flight: Deque<Message> = Deque(),
+  pub readonly in_flight: InFlight = InFlight.new(),
   // Every win so far, in order. This is the checker's record, so no crash erases it.
   pub readonly wins: List<Win> = [],
   // Every vote that can't be taken back, for the proof. A candidate's own is only here once it
@@ -63,7 +63,7 @@ pub type Cluster {
 
   // A move raises the highest term by one at most, so a term can't overflow.
   claim every name: Name { @servers[Int(name)].term <= @step }
-  claim @step >= 0 and every message in @in_flight { message.term <= @step }
+  claim @step >= 0 and every message in @in_flight.items() { message.term <= @step }
 
   // Messages stay in flight in the order that they were sent, so one can be found by halving.
   claim is_in_order(@in_flight.items(), @step)
@@ -85,7 +85,7 @@ pub spec fn is_in_order(in_flight: [Message], step: Int) -> Bool {
 
 pub fn Cluster.new(missing: Safeguard?) -> Cluster {
   claim result.missing == missing and result.step == 0
-  claim result.in_flight.is_empty() and result.wins.is_empty()
+  claim result.in_flight.items().is_empty() and result.wins.is_empty()
   claim every name: Name { result.servers[Int(name)] == Server {} }
 
   Cluster { missing, servers: [Server {}, Server {}, Server {}, Server {}, Server {}] }
@@ -97,7 +97,7 @@ pub fn Cluster.server(self, name: Name) -> read Server { @servers[Int(name)] }
 // A follower has nothing to give up.
 pub spec fn is_allowed(state: Cluster, move: Move) -> Bool {
   match move {
-    :deliver(at) => at < state.in_flight.size and is_running(state, state.in_flight[at].to)
+    :deliver(at) => at < state.in_flight.size and is_running(state, state.in_flight.items()[at].to)
     :drop(at) | :duplicate(at) => at < state.in_flight.size
     :time_out(name) | :crash(name) => is_running(state, name)
     :restart(name) => not is_running(state, name)
@@ -183,15 +183,11 @@ pub fn Cluster.apply(edit self, move: Move) -> Event {
   @step += 1
   what: Happening = match move {
     :deliver(at) => {
-      message = @in_flight[at]
+      message = @in_flight.message(at)
       :delivered(message, @deliver(at))
     }
     :drop(at) => :dropped(@in_flight.remove(at))
-    :duplicate(at) => {
-      message = @in_flight[at]
-      @in_flight.insert(at + 1, message)
-      :duplicated(message)
-    }
+    :duplicate(at) => :duplicated(@in_flight.duplicate(at))
     :time_out(name) => :timed_out(@time_out(name))
     :crash(name) => {
       @servers[Int(name)].crash(@missing)
@@ -221,7 +217,7 @@ pub fn Cluster.after(self, move: Move) -> Cluster? {
 pub fn Cluster.is_same_move(self, a: Move, b: Move) -> Bool {
   a == b or match (a, b) {
     (:deliver(i), :deliver(j)) | (:drop(i), :drop(j)) | (:duplicate(i), :duplicate(j)) =>
-      i < @in_flight.size and j < @in_flight.size and @in_flight[i] == @in_flight[j]
+      i < @in_flight.size and j < @in_flight.size and @in_flight.message(i) == @in_flight.message(j)
     else => false
   }
 }
@@ -242,8 +238,8 @@ pub fn Cluster.on_first_copy(self, move: Move) -> Move {
 fn Cluster.first_copy(self, at: Size) -> Size {
   claim if at < @in_flight.size {
     result <= at
-      and @in_flight[result] == @in_flight[at]
-      and every earlier in 0..result { @in_flight[earlier] != @in_flight[at] }
+      and @in_flight.items()[result] == @in_flight.items()[at]
+      and every earlier in 0..result { @in_flight.items()[earlier] != @in_flight.items()[at] }
   } else {
     result == at
   }
@@ -255,8 +251,8 @@ fn Cluster.first_copy(self, at: Size) -> Size {
 // The position of the first copy of what one server sent another at a step, if that's in flight.
 pub fn Cluster.find_message(self, from: Name, to: Name, sent_at: Int) -> Size? {
   claim match result {
-    some(at) => at < @in_flight.size and was_sent_as(@in_flight[at], from, to, sent_at)
-    none => every message in @in_flight { not was_sent_as(message, from, to, sent_at) }
+    some(at) => at < @in_flight.size and was_sent_as(@in_flight.items()[at], from, to, sent_at)
+    none => every message in @in_flight.items() { not was_sent_as(message, from, to, sent_at) }
   }
 
   at = @count_sent_before(sent_at, to)
@@ -277,7 +273,11 @@ fn Cluster.count_sent_before(self, sent_at: Int, to: Name) -> Size {
   var low: Size = 0, high: Size = @in_flight.size
   while low < high {
     middle = (low + high) / 2
-    if comes_before(@in_flight[middle], sent_at, to) { low = middle + 1 } else { high = middle }
+    if comes_before(@in_flight.message(middle), sent_at, to) {
+      low = middle + 1
+    } else {
+      high = middle
+    }
   }
 
   low
@@ -299,7 +299,7 @@ fn Cluster.subject_of(self, move: Move) -> Name {
 
 fn Cluster.time_out(edit self, name: Name) -> Reaction {
   proved require @servers[Int(name)].term < @step
-  proved require every earlier in @in_flight { earlier.sent_at < @step }
+  proved require every earlier in @in_flight.items() { earlier.sent_at < @step }
 
   edit sender = @servers[Int(name)]
   reaction = sender.time_out(name, @step, @missing)
@@ -311,7 +311,7 @@ fn Cluster.time_out(edit self, name: Name) -> Reaction {
 }
 
 fn Cluster.deliver(edit self, at: Size) -> Reaction {
-  proved require every earlier in @in_flight { earlier.sent_at < @step }
+  proved require every earlier in @in_flight.items() { earlier.sent_at < @step }
 
   message = @in_flight.remove(at)
   name = message.to
@@ -329,7 +329,7 @@ fn Cluster.deliver(edit self, at: Size) -> Reaction {
 
   if reaction.broadcast is some(kind) { send_to_others(edit @in_flight, kind, name, term, @step) }
   if reaction.reply is some(kind) {
-    @in_flight.push_back(Message { kind, from: name, to: message.from, term, sent_at: @step })
+    @in_flight.push(Message { kind, from: name, to: message.from, term, sent_at: @step })
   }
 
   proof if @missing is none { majorities_overlap(@wins, @cast) }
@@ -350,8 +350,8 @@ fn to_others(kind: Kind, from: Name, term: Int, step: Int) -> List<Message> {
   Name.all.filter(to => to != from).map(to => Message { kind, from, to, term, sent_at: step })
 }
 
-fn send_to_others(edit in_flight: Deque<Message>, kind: Kind, from: Name, term: Int, step: Int) {
+fn send_to_others(edit in_flight: InFlight, kind: Kind, from: Name, term: Int, step: Int) {
   claim in_flight.items() == (old in_flight).items() + to_others(kind, from, term, step)
 
-  for message in to_others(kind, from, term, step) { in_flight.push_back(message) }
+  for message in to_others(kind, from, term, step) { in_flight.push(message) }
 }

@@ -2,7 +2,7 @@ import random
 import ./scripts { chosen_move, played }
 
 fn Cluster.traffic(self) -> Text {
-  @in_flight.map(it => "{it.kind.name} {it.from.label}>{it.to.label} {it.term}").join(", ")
+  @in_flight.list().map(it => "{it.kind.name} {it.from.label}>{it.to.label} {it.term}").join(", ")
 }
 
 test "a timeout asks each of the others for a vote" {
@@ -27,7 +27,7 @@ test "a win stays on record after the winner crashes" {
 }
 
 test "a leader's timeout sends more heartbeats" {
-  expect played("t1 r12 r13 v21 v31 t1").in_flight.count(it => it.kind is :heartbeat) == 8
+  expect played("t1 r12 r13 v21 v31 t1").in_flight.list().count(it => it.kind is :heartbeat) == 8
 }
 
 test "a refusal tells a stale leader of the later term" {
@@ -126,7 +126,7 @@ test "a message and its first copy are found where a walk along the list finds t
   var state = Cluster.new(missing)
   for choice in choices.first_items(60) { _ = state.apply(chosen_move(state, choice)) }
 
-  all = state.in_flight.into_list()
+  all = state.in_flight.list()
   for at, message in all {
     expect state.on_first_copy(:drop(at)) == :drop(all.find(message) else panic("it's there"))
   }

@@ -148,7 +148,7 @@ pub fn contrast(left: Str, right: Str, differs: Bool) {
 // How many of each message are in flight, whenever they were sent.
 fn traffic(state: Cluster) -> Map<Text, Int> {
   var counts = Map<Text, Int>()
-  for message in state.in_flight { counts.increment(wording.route(message)) }
+  for message in state.in_flight.list() { counts.increment(wording.route(message)) }
   counts
 }
 

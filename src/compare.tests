@@ -110,7 +110,7 @@ fn with_close_branches(lesson: Lesson, edit rng: random.Rng) -> Student {
       state = student.app.history().now()
       votes = List
         .filled_by(state.in_flight.size, at => at)
-        .filter(at => state.in_flight[at].kind is :vote)
+        .filter(at => state.in_flight.message(at).kind is :vote)
       student.app.play(
         if rng.below(4) > 0 and rng.choice(votes) is some(at) {
           :deliver(at)

@@ -219,6 +219,7 @@ fn after_many_elections(lesson: Lesson, edit rng: random.Rng) -> Student {
     for voter in names[1..3] {
       request = app.history()
         .now().in_flight
+        .list()
         .map(it => it.kind is :request and it.from == candidate and it.to == voter)
         .find_last_where(fits => fits)
       app.play(:deliver(request else continue))

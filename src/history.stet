@@ -28,7 +28,7 @@ pub spec fn outcome(missing: Safeguard?, moves: [Move]) -> Cluster? {
   (try outcome(missing, moves[..moves.size - 1])).after(last)
 }
 
-// A proof can't swap one Deque for another that's only `==` to it.
+// A proof can't swap one InFlight for another that's only `==` to it.
 pub spec fn is_outcome(state: Cluster, missing: Safeguard?, moves: [Move]) -> Bool {
   outcome(missing, moves) is some(reached) and identical(reached, state)
 }

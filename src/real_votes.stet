@@ -5,7 +5,7 @@ part of cluster
 // `events` has one event for each step that led to this cluster.
 pub spec fn are_votes_real(state: Cluster, events: [Event]) -> Bool {
   events.size == state.step
-    and (every message in state.in_flight {
+    and (every message in state.in_flight.items() {
       if message.kind is :vote { was_sent(message, events) }
     })
     and (every name: Name { are_witnessed(state.servers[Int(name)].tally, name, events) })
@@ -53,8 +53,8 @@ spec fn carries(vote: Message, ballot: Ballot, candidate: Name) -> Bool {
 }
 
 spec fn explains_votes_sent(event: Event, before: Cluster, after: Cluster) -> Bool {
-  every message in after.in_flight {
-    if message.kind is :vote and not before.in_flight.has(message) {
+  every message in after.in_flight.items() {
+    if message.kind is :vote and not before.in_flight.items().has(message) {
       message.sent_at == after.step and gives_vote(event, message.from, message.to, message.term)
     }
   }
@@ -66,7 +66,7 @@ spec fn explains_votes_counted(event: Event, before: Cluster, after: Cluster) ->
       or (ballot.counted_at == after.step
         and counts_vote(event, ballot, event.subject)
         and if event.what is :delivered(vote, _) {
-          before.in_flight.has(vote)
+          before.in_flight.items().has(vote)
         } else {
           gives_vote(event, ballot.voter, ballot.voter, ballot.term)
         })

@@ -63,7 +63,7 @@ fn safe_move(played: Event, earlier: [Step], safe: Cluster) -> Move? {
     some(move) => does_the_same(move, played, earlier, safe)
     none if played.what is :gave_up => safe.server(played.subject).role is :follower
     none => message_of(played) is some(message)
-      and every other in safe.in_flight { not is_counterpart(other, message, earlier) }
+      and every other in safe.in_flight.items() { not is_counterpart(other, message, earlier) }
   }
 
   match played.what {
@@ -83,7 +83,7 @@ spec fn does_the_same(move: Move, played: Event, earlier: [Step], safe: Cluster)
     (:deliver(at), :delivered(message, _))
       | (:drop(at), :dropped(message))
       | (:duplicate(at), :duplicated(message)) =>
-        at < safe.in_flight.size and is_counterpart(safe.in_flight[at], message, earlier)
+        at < safe.in_flight.size and is_counterpart(safe.in_flight.items()[at], message, earlier)
     (:time_out(name), :timed_out(_)) | (:crash(name), :crashed) | (:restart(name), :restarted) =>
       name == played.subject
     (:give_up(name), :gave_up) => name == played.subject and safe.server(name).role is not :follower

@@ -85,9 +85,9 @@ fn plain_replay(tried: History) -> List<Expected> {
   for move in tried.moves() {
     var same: Move? = move, is_other_message = false
     if move is :deliver(at) | :drop(at) | :duplicate(at) {
-      sent = mine.in_flight[at]
+      sent = mine.in_flight.message(at)
       same = none
-      for position, other in safe.in_flight {
+      for position, other in safe.in_flight.list() {
         if (other.from, other.to) == (sent.from, sent.to)
             and branch_steps.get(other.sent_at) == sent.sent_at {
           is_other_message = (other.kind, other.term) != (sent.kind, sent.term)

@@ -32,7 +32,7 @@ fn find_message(state: Cluster, word: Str) -> Size {
 
   from = name_of(word[1])
   to = name_of(word[2])
-  fitting = state.in_flight.map(it => it.kind == kind and it.from == from and it.to == to)
+  fitting = state.in_flight.list().map(it => it.kind == kind and it.from == from and it.to == to)
   found = if word[0] == 'R' { fitting.find_last_where(fits => fits) } else { fitting.find(true) }
   found else panic("{word} isn't in flight")
 }
@@ -62,7 +62,7 @@ pub fn chosen_move(state: Cluster, choice: Size) -> Move {
   count = state.in_flight.size
   if action >= 3 and count > 0 {
     at = count - 1 - choice / 20 % min(count, 8)
-    to = state.in_flight[at].to
+    to = state.in_flight.message(at).to
     if action == 3 { return :drop(at) }
     if action == 4 { return :duplicate(at) }
     return if state.server(to).role is :down { :restart(to) } else { :deliver(at) }

@@ -107,13 +107,13 @@ pub fn moves_by_its_own_rules(state: Cluster, move: Move) -> Bool {
 
   next = state.after(move) else return true
   name = match move {
-    :deliver(at) | :drop(at) | :duplicate(at) => state.in_flight[at].to
+    :deliver(at) | :drop(at) | :duplicate(at) => state.in_flight.message(at).to
     :time_out(named) | :crash(named) | :restart(named) | :give_up(named) => named
   }
 
   var alone = copy state.server(name)
   match move {
-    :deliver(at) => _ = alone.receive(state.in_flight[at], next.step, state.missing)
+    :deliver(at) => _ = alone.receive(state.in_flight.message(at), next.step, state.missing)
     :time_out(_) => _ = alone.time_out(name, next.step, state.missing)
     :crash(_) => alone.crash(state.missing)
     :restart(_) => alone.restart()

@@ -28,7 +28,7 @@ proof fn same_move_same_cluster(one: Cluster, other: Cluster, a: Move, b: Move) 
 
 proof fn either_copy_leaves_the_same(state: Cluster, i: Int, k: Int) {
   require 0 <= i < k < state.in_flight.size
-  require state.in_flight[i] == state.in_flight[k]
+  require state.in_flight.items()[i] == state.in_flight.items()[k]
 
   spec all = state.in_flight.items()
   claim all.without(i) == all.without(k)
