@@ -150,10 +150,12 @@ fn first_broken_term(wins: [Win]) -> Int? {
     none => not has_rivals(wins)
   }
 
+  var winners = Map<Int, Name>()
   for at, win in wins {
-    if wins[..at].any(other => other.term == win.term and other.winner != win.winner) {
-      return win.term
-    }
+    invariant every earlier in wins[..at] { winners.get(earlier.term) == earlier.winner }
+    invariant every term, winner in winners { cluster.has_won(wins[..at], winner, term) }
+
+    if winners.get_or_insert(win.term, win.winner) != win.winner { return win.term }
   }
 
   none

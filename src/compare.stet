@@ -7,7 +7,7 @@ import ./checker { Verdict }
 import ./cluster { Cluster }
 import ./findings
 import ./history { History, Replay }
-import ./server { Name }
+import ./server { Message, Name }
 import ./styles { run }
 import ./wording
 
@@ -146,13 +146,13 @@ pub fn contrast(left: Str, right: Str, differs: Bool) {
 }
 
 // How many of each message are in flight, whenever they were sent.
-fn traffic(state: Cluster) -> Map<Text, Int> {
-  var counts = Map<Text, Int>()
-  for message in state.in_flight.list() { counts.increment(wording.route(message)) }
+fn traffic(state: Cluster) -> Map<Message, Int> {
+  var counts = Map<Message, Int>()
+  for message in state.in_flight.list() { counts.increment(Message { ..message, sent_at: 0 }) }
   counts
 }
 
-fn traffic_summary(own: Map<Text, Int>, other: Map<Text, Int>) -> Text {
+fn traffic_summary(own: Map<Message, Int>, other: Map<Message, Int>) -> Text {
   var total = 0, extra = 0
   for message, count in own {
     total += count

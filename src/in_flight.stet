@@ -6,7 +6,7 @@ import ./server { Message }
 
 part proofs/in_flight
 
-const block_room = 1024
+const block_room = 512  // Larger blocks are slower to shift, and smaller ones to search.
 
 // A block may be empty.
 pub type InFlight { blocks: List<List<Message>> = [], pub readonly size: Int = 0 }

@@ -140,6 +140,9 @@ pub fn Step.differs(self) -> Bool {
   }
 
   if @played.what is :dropped(_) | :duplicated(_) { return false }
+
+  // Every key may ask this of each step, and putting two servers into words is slow.
+  if @played.after == safe.after { return false }
   wording.standing(@played.subject, @played.after) != wording.standing(safe.subject, safe.after)
 }
 

@@ -86,9 +86,24 @@ def elections(*rounds):
 # Term 1 is won 1,401 times.
 moves = elections(([], 1, (2, 3)), *[([1], 1, (4, 5))] * 700, ([2, 4, 5], 2, (4, 5)), *[([2], 2, (4, 5))] * 699)
 with opened("forgotten_term", moves):
-    press(LEFT, "step 9808 of 9809", "1398 more wins")
-    press(RIGHT, "step 9809 of 9809", "1399 more wins")
+    press(LEFT, "step 9808 of 9809", "1,398 more wins")
+    press(RIGHT, "step 9809 of 9809", "1,399 more wins")
     press("w", "The checker at step 9809", "FAILURE: two winners of term 1")
     press(END, "9807. ")
     press("\r", "step 9807 of 9809")
     hold(LEFT, "step 9717 of 9809")
+
+# S1 wins 2,500 terms, with S2 alone.
+moves = [
+    move
+    for left in range(0, 7 * 2500, 7)
+    for move in [{"time_out": "s1"}, {"deliver": left}, {"deliver": left + 3}, {"give_up": "s1"}]
+]
+with opened("two_is_enough", moves):
+    hold(LEFT, "step 9910 of 10000")
+
+# The replay looks through every step for a difference, and finds none.
+with opened("echo", timeouts * 2):
+    press("r", "▶ 10000. ")
+    hold(LEFT)
+    press(UP, "▶ 9999. ", limit=2)
