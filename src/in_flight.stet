@@ -4,8 +4,6 @@
 // of the others. They're kept in blocks, and only those in one block move.
 import ./server { Message }
 
-part proofs/in_flight
-
 const block_room = 512  // Larger blocks are slower to shift, and smaller ones to search.
 
 // A block may be empty.
@@ -16,9 +14,16 @@ pub type InFlight { blocks: List<List<Message>> = [], pub readonly size: Int = 0
 // Where the blocks part makes no difference.
 InFlight is Equal {
   fn equals(self, other: Self) -> Bool {
+    claim never panics
+    claim terminates
     claim result == (@items() == other.items())
 
-    @list() == other.list()
+    if @size != other.size { return false }
+    for at in 0..@size {
+      if @message(at) != other.message(at) { return false }
+    }
+
+    true
   }
 }
 
@@ -31,6 +36,11 @@ pub fn InFlight.new() -> InFlight {
 pub spec fn InFlight.items(self) -> [Message] { joined(@blocks) }
 
 spec fn joined(blocks: [List<Message>]) -> [Message] {
+  // This is why the size can't overflow.
+  claim if every block in blocks { block.size <= block_room } {
+    result.size <= blocks.size * block_room
+  }
+
   last = blocks.last() else return []
   joined(blocks[..blocks.size - 1]) + last
 }
@@ -54,9 +64,11 @@ pub fn InFlight.get(self, at: Size) -> Message? {
   if at < @size { @message(at) } else { none }
 }
 
-pub fn InFlight.message(self, at: Size) -> Message {
-  require at < @size
+pub fn InFlight.message(self, at: Int) -> Message {
+  require 0 <= at < @size
 
+  claim never panics
+  claim terminates
   claim result == @items()[at]
 
   (block, offset) = @locate(at)
@@ -92,18 +104,25 @@ pub fn InFlight.duplicate(edit self, at: Size) -> Message {
   message = copy @blocks[block][offset]
   @blocks[block].insert(offset + 1, message)
   @size += 1
-  if @blocks[block].size > block_room {
-    rest = @blocks[block].split_off(block_room / 2)
-    @blocks.insert(block + 1, rest)
-  }
+  prove joined(@blocks) == before[..=at] + [before[at]] + before[at + 1..]
 
+  if @blocks[block].size > block_room { halve(edit @blocks, block) }
   message
 }
 
-// Returns the block that has this message, and its position there.
-fn InFlight.locate(self, at: Size) -> (Size, Size) {
-  require at < @size
+fn halve(edit blocks: List<List<Message>>, block: Size) {
+  claim joined(blocks) == joined(old blocks)
 
+  rest = blocks[block].split_off(block_room / 2)
+  blocks.insert(block + 1, rest)
+}
+
+// Returns the block that has this message, and its position there.
+fn InFlight.locate(self, at: Int) -> (Size, Size) {
+  require 0 <= at < @size
+
+  claim never panics
+  claim terminates
   claim result.0 < @blocks.size and result.1 < @blocks[result.0].size
   claim at == joined(@blocks[..result.0]).size + result.1
 
