@@ -436,6 +436,18 @@ test "in every lesson, a scare's page says that the voters refuse old terms just
   expect scares > 0
 }
 
+test "a leader that made itself stale has forgotten its win, and wasn't replaced" {
+  var student = Student.new(:forgotten_term)
+  board = student.play("t1 t1 {elect(1, 2, 3)} c1 u1 t1 {elect(1, 4, 5)}")
+  expect board.contains("step 13 of 13") and board.contains("│stale ★     t1│")
+  expect board.contains("allowed.") and board.contains("w says why")
+  for screen in [board, student.press("w")] {
+    expect screen.contains("Harmless: a stale leader")
+    expect screen.contains("S1 has forgotten winning term 2")
+    expect not ["successor", "replaced", "but S1 has won", "…"].any(words => screen.contains(words))
+  }
+}
+
 // A way to reach each verdict in the lesson on the forgotten vote, and how the student should see
 // it.
 table Example | script: Str                                | headline: Str                    | brief: Str          | color: Color {
