@@ -448,6 +448,56 @@ test "a leader that made itself stale has forgotten its win, and wasn't replaced
   }
 }
 
+// In the lesson on the forgotten term, any three servers crash, and then one of them wins this
+// term.
+fn Student.elect_anyone(edit self, term: Int, edit rng: random.Rng) {
+  var numbers = [1, 2, 3, 4, 5]
+  rng.shuffle(edit numbers)
+  restarts = numbers[..3].map(number => "c{number} u{number}").join(" ")
+  timeouts = "t{numbers[0]} ".repeat(term)
+  for word in "{restarts} {timeouts}{elect(numbers[0], numbers[1], numbers[2])}".words() {
+    @app.play(parse_move(@app.history().now(), word))
+  }
+}
+
+// The sentences in the board's right-hand panel.
+fn panel_of(board: Str) -> Text {
+  prose_of(board.lines()[8..13].filter_map(row => row.cut_text("││").1).join(" "))
+}
+
+test "a stale leader is said to be replaced just if another server won the latest term" {
+  var rng = random.new(1), mixes = Set<(Bool, Bool)>()
+  for _ in 0..60 {
+    var student = Student.new(:forgotten_term), terms = [1, 2, 3, 4]
+    rng.shuffle(edit terms)
+    for term in terms { student.elect_anyone(term, edit rng) }
+
+    state = student.app.history().now()
+    :scare(found) = checker.verdict(state) else continue
+    winner = found.latest.winner
+    (brief, page) = (panel_of(student.press("")), prose_of(student.press("w")))
+    has_forgotten = found.stale.has(winner)
+    has_replaced = found.stale.any(name => name != winner)
+    forgetting = "{winner.label} has forgotten winning term 4"
+    expect page.contains(forgetting) == has_forgotten
+    expect brief.contains(forgetting) == not has_replaced
+    for words in ["replaced", "successor", "but {winner.label} has won term 4"] {
+      expect page.contains(words) == has_replaced
+    }
+
+    for name in found.stale {
+      expect page.contains("{name.label} still leads term {state.server(name).term},")
+        == (name != winner)
+    }
+
+    // Neither is cut short.
+    expect brief.ends_with("allowed. w says why") and page.contains("It will step down.")
+    mixes.add((has_forgotten, has_replaced))
+  }
+
+  expect mixes == Set.of([(true, false), (false, true), (true, true)])
+}
+
 // A way to reach each verdict in the lesson on the forgotten vote, and how the student should see
 // it.
 table Example | script: Str                                | headline: Str                    | brief: Str          | color: Color {
