@@ -28,6 +28,7 @@
 - That step's sentence begins "S5 gives up term 1.", and says what became of the vote. The timeline marks it `g`, and lists of steps say "S5 gives up". The help has the key and the mark, but the board's rows of keys don't.
 - A failure is two different servers winning one term, at any two moments of a branch, even if the first has crashed or stepped down by then. One server that wins a term twice isn't one.
 - A leader is stale once anyone has won a later term, even if that winner has crashed.
+- If a stale leader itself won the latest term, the checker's page says that it has forgotten winning that term, and speaks of being replaced only for any other stale leaders. The panel says that it has forgotten if it's the only stale leader, and otherwise just lists them all.
 - If several terms are broken in one branch, the checker reports the one that broke first. A failure outranks a scare, but a stale leader's card still says that it's stale.
 - A failure's headline counts the different servers that have won its term up to that step, from two to five. With more than two, a double vote names the winners that it backed, in place of "both". The list of branches just says "FAILURE in term 1".
 - The checker's page lists every win of the broken term up to my step, in order. The board's panel lists those that it has room for, choosing each winner's first win before any repeat, and says how many more there are.

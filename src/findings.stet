@@ -86,8 +86,13 @@ fn scare_summary(state: Cluster, found: Scare) -> Text {
   "{leaders.join(", ")}, but {found.latest.winner.label} has won term {found.latest.term}."
 }
 
+fn forgotten_win_summary(state: Cluster, win: Win) -> Text {
+  "{win.winner.label} has forgotten winning term {win.term}, and now leads term {state.server(win.winner).term}."
+}
+
 // The panel has no room for several leaders' terms.
 fn brief_scare_summary(state: Cluster, found: Scare) -> Text {
+  if found.stale == [found.latest.winner] { return forgotten_win_summary(state, found.latest) }
   if found.stale.size == 1 { return scare_summary(state, found) }
 
   leaders = found.stale.map(name => name.label).join(", ")
@@ -143,6 +148,22 @@ fn prose(verdict: Verdict, paragraphs: fn()) {
 }
 
 fn explain_scare(state: Cluster, found: Scare) {
+  replaced = found.stale.filter(name => name != found.latest.winner)
+  if not replaced.is_empty() {
+    explain_replacement(state, Scare { ..found, stale: replaced })
+  }
+
+  if found.stale.has(found.latest.winner) {
+    ui.text(forgotten_win_summary(state, found.latest))
+    ui.text(
+      "A crash reset its term, so it ran again in an earlier one. That's allowed, since each term still has just one winner."
+    )
+  }
+
+  ui.text("To end the scare, deliver it any message from the later term. It will step down.")
+}
+
+fn explain_replacement(state: Cluster, found: Scare) {
   ui.text(scare_summary(state, found))
   behind = Name.all.filter(name => {
     state.server(name).term < found.latest.term
@@ -158,7 +179,6 @@ fn explain_scare(state: Cluster, found: Scare) {
   ui.text(
     "The rule is one winner for each term, and not one leader at a time. A leader that's cut off can't know that it has been replaced. {harm}"
   )
-  ui.text("To end the scare, deliver it any message from the later term. It will step down.")
 }
 
 // A trace may run to thousands of rows, so only the pieces that are in view are put into words.
