@@ -1,13 +1,13 @@
 # Notes
 
 ## Open questions about the spec
-- Should a leader that gives up keep its vote for itself? The ticket "Let a server give up its term" says that it takes the vote back, but that breaks rule 1: S1 wins term 1 with S2 and S3, gives up, and votes for S5, which wins term 1 too with S4. So a leader keeps that vote, and only a candidate takes it back. It's the same in every lesson, or the others would lack a second safeguard (rule 7).
+None.
 
 ## Rules that must always hold
 1. With every safeguard on, nothing I do gives one term two winners.
 2. The checker reports a failure exactly when a term has had two winners. A stale leader from an earlier term is never one.
 3. A failure is traced to every vote responsible, in every win of its term, and no innocent vote is blamed.
-4. Rewinding restores everything exactly.
+4. However fast I move about, rewinding restores everything exactly.
 5. Branching never disturbs the original history.
 6. What I save comes back as it was, and saving never loses a history that the file already had.
 7. Each lesson removes just one safeguard, and can be won.
@@ -24,7 +24,7 @@
 - The protocol is Raft's election with no log: requests, votes, refusals and heartbeats. The network may duplicate a message.
 - A server asks for votes when it times out. A leader sends heartbeats instead, as it also does when it wins.
 - A crash loses a server's role and its count of votes. Messages to and from it stay in flight, and one can't be delivered to it until it restarts.
-- On the board, `g` makes the selected candidate or leader give up, in one step. It becomes a follower in the same term, forgets the votes that it has counted, and sends nothing. A candidate takes back its vote for itself, and is free to back a rival in that term. A leader keeps its vote, and a vote for another server always stays. On a follower, or a server that's down, `g` only gives a notice of why not.
+- On the board, `g` makes the selected candidate or leader give up, in one step. It becomes a follower in the same term, forgets the votes that it has counted, and sends nothing. A candidate takes back its vote for itself, and is free to back a rival in that term. A leader keeps its vote for itself, in every lesson, and a vote for another server always stays. On a follower, or a server that's down, `g` only gives a notice of why not.
 - That step's sentence begins "S5 gives up term 1.", and says what became of the vote. The timeline marks it `g`, and lists of steps say "S5 gives up". The help has the key and the mark, but the board's rows of keys don't.
 - A failure is two different servers winning one term, at any two moments of a branch, even if the first has crashed or stepped down by then. One server that wins a term twice isn't one.
 - A leader is stale once anyone has won a later term, even if that winner has crashed.
@@ -45,6 +45,7 @@
 - The replay's page names the safeguard, and says at which step it first acts, which is the first "≠", or that it changes nothing. It opens at that step, or else at the last. It compares the two sides just after the selected step, which is always in view, and tells what happened there with the safeguard, or why it's skipped: the message was never sent, or the server has nothing to give up.
 - In a replay, ↑ ↓ Home End select a step, and ← → jump to the previous or next "≠", if there is one. Esc or `r` goes back to the board as I left it. As after any other page, a long list of messages keeps its selection, and is scrolled afresh to show it.
 - Enter in a replay is the same as opening lesson 1, pressing Home and making the replay's moves by hand, up to and including the selected step, without the skipped ones. A notice names the lesson and branch that they came from, and counts the steps that were skipped up to there. That lesson keeps its branches and my place.
+- On a branch of 10,000 steps, each key takes under a second, wherever in the list I took messages from. A held ← or → is done within 2 seconds of my letting go, with no press lost.
 - A save has every lesson's branches and the place in each. It also keeps any branches that only the file has, as when two copies of the program share it, and those appear at the next start.
 - When two copies of the program share a file, the last to save sets the place in every lesson, even one that it never played.
 - Nothing is saved unasked. `q` asks first if there are unsaved moves, but Ctrl-C (exit code 130) or a signal leaves at once, without saving or asking.

@@ -17,7 +17,8 @@ It needs a terminal of at least 80 by 24. To elect your first leader, press Ente
 | `[` `]` `b` | Change branch, or compare two side by side |
 | `r` | In lessons 2 to 9, replay your branch with the safeguard put back. There, ↑ ↓ Home End pick a step, ← → jump between the steps that differ, and Enter plays on in lesson 1 |
 | `w` | Ask the checker why, and trace a failure to its votes |
-| `h` `l` `?` | Hints, lessons, and help with the timeline's marks |
+| `h` `?` | Hints, and help with the timeline's marks |
+| `l` | Look through the lessons. Enter opens one, and Esc goes back to yours |
 | `s` `q` | Save, and quit |
 | Ctrl-C | Leave at once, without saving or asking |
 
@@ -33,9 +34,9 @@ The proofs are about the election, the checker, the histories, the replay and th
 
 **The checker, in every lesson**
 - A win is recorded exactly when a server becomes leader, with its term and the votes that it counted, and no move erases one.
-- A failure is reported exactly when two different servers have led one term, even at different moments. If there are several, it's the one that happened first.
+- A failure is reported exactly when two different servers have led one term, even at different moments. If several terms are broken, it's the one that broke first, with all of its wins so far, in order. Its count of winners is that of the different servers among them. Putting that into the headline's words is only tested.
 - Short of a failure, a scare is reported exactly when a server is still leader although a later term has been won. It lists just those stale leaders.
-- The trace of a failure has at least one fault. It has every fault in the two winners' votes, and no other: one voter backed both, a vote was for another term, a voter was counted twice, or there were too few. The votes that it blames are exactly the ones at fault.
+- The trace of a failure has at least one fault. It has every fault in the votes of every win of that term, and no other: one voter backed different winners, a vote was for another term, a voter was counted twice, or there were too few. The votes that it blames are exactly the ones at fault.
 - Each vote in a trace was really given to that winner, and counted, at the steps that it names.
 - A verdict's headline is given green for OK, magenta for a scare and red for a failure. Drawing it in that colour is only tested.
 - A lesson counts as won exactly if its goal was met at some moment of some branch.
@@ -61,9 +62,9 @@ The proofs rely on Stet's compiler and on its library's claims, such as those fo
 ## What's only tested
 - That the servers follow Raft's election rules, and that the network holds just what was sent and not yet taken.
 - That each lesson's words describe the safeguard that it removes, that its challenge names the verdict that wins it, and that its last hint wins it.
-- The screens and keys: that the panel, the timeline and the trace mark the votes that the checker blames, that stale leaders are shown, that `g` makes the picked server give up and says what became of its vote, that a rewind shows the earlier moment, that branches are compared rightly, that the replay's page shows the selected step and its two moments, that numbers of up to five digits fit in 80 columns, that a failed save is reported, and that `q` asks about unsaved moves. So are the dimming of rewound steps, and the colours of verdicts, stale leaders and blamed votes on the board, the checker's page and the comparison, and of verdicts in the replay. Other colours aren't checked.
+- The screens and keys: that the checker's page lists every win of the broken term, that the panel counts those that it leaves out, that the panel, the timeline and the trace mark the votes that the checker blames, that stale leaders are shown, that one that won the latest term itself is said to have forgotten it, that only Enter changes your lesson, that `g` makes the picked server give up and says what became of its vote, that a rewind shows the earlier moment, that branches are compared rightly, that the replay's page shows the selected step and its two moments, that numbers of up to five digits fit in 80 columns, that a failed save is reported, and that `q` asks about unsaved moves. So are the dimming of rewound steps, and the colours of verdicts, stale leaders and blamed votes on the board, the checker's page and the comparison, and of verdicts in the replay. Other colours aren't checked.
 - Files on the disk, including damaged ones, older ones with look-alike branches, several saves at once and a power cut.
-- Speed, on a branch of 10,000 steps among 300 shorter ones, and with 40,000 messages in flight, of which thousands are taken from either end of the list. Replaying 10,000 steps and playing on from them take under a second a key.
+- Speed, on a branch of 10,000 steps among 300 shorter ones, and with 40,000 messages in flight, of which thousands are taken from anywhere in the list. Replaying 10,000 steps, playing on from them and tracing 1,401 wins of one term take under a second a key. After ← or → is held for 3 seconds there, the board catches up within 2, with no press lost.
 
 ## What's checked as it runs
 - Every move in a file is played again when the file is loaded, and before it's replaced.
