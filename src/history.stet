@@ -233,7 +233,7 @@ pub fn History.play(edit self, move: Move) -> Landing {
 
   // `goes_through` looks at the cluster before each of the path's moves, so each has to exist.
   prove every at in 0..=@step { is_playable(@missing, @past()[..at]) } by {
-    start_is_playable(@missing, @past(), at)
+    start_is_playable(@missing, @past(), at)  // The proof is slow without this.
   }
 
   if @step == @moves().size { return @add(recorded) }

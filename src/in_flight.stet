@@ -49,11 +49,7 @@ pub fn InFlight.list(self) -> List<Message> {
   claim result == @items()
 
   var all = List<Message>()
-  for at, block in @blocks {
-    invariant all == joined(@blocks[..at])
-
-    all.extend(block)
-  }
+  for block in @blocks { all.extend(block) }
 
   all
 }

@@ -34,6 +34,8 @@ pub fn SafeReplay.of(tried: History) -> SafeReplay {
   for at, move in tried.moves() {
     invariant history.is_outcome(played, tried.missing, tried.moves()[..at]) and played.step == at
     invariant history.is_outcome(safe, none, moves) and safe.step == moves.size <= at
+
+    // Each move so far has a step, which counts only safe moves that have been made.
     invariant steps.size == at and every step in steps { step.safe_moves <= moves.size }
     invariant moves.size == count_made(steps)
 

@@ -72,10 +72,6 @@ proof fn share_a_voter(a: Win, b: Win) {
   }
 
   if is_honest(a) and is_honest(b) {
-    prove every at in 0..3 {
-      has_backed(a.ballots[at].voter, a) and has_backed(b.ballots[at].voter, b)
-    }
-
     prove [a.ballots[0].voter, a.ballots[1].voter, a.ballots[2].voter].any(voter => {
       voter == b.ballots[0].voter or voter == b.ballots[1].voter or voter == b.ballots[2].voter
     })
