@@ -150,3 +150,25 @@ test "g leaves the selected message alone" {
   _ = student.press("t{down}{down}g\r")
   expect student.app.history().now() == played("t1 g1 r14")
 }
+
+test "a leader that hears from a rival of its own term says so, and still leads" {
+  var student = Student.new(:two_is_enough)
+  screen = student.play("t1 t5 r12 v21 r54 v45 h15")
+  expect screen.contains("7. S5 gets S1's heartbeat for term 1. It leads that term too!")
+  expect screen.contains("★1━o━│") and screen.count("leader ★") == 2
+}
+
+test "far down a long list, a move takes the selected message, and is retraced" {
+  var student = Student.new()
+  var screen = student.press("t".repeat(130))
+  expect screen.contains(" S1  {"T══".repeat(24)}T═│")  // These terms are too long to mark.
+
+  screen = student.press("{down.repeat(511)}d")
+  expect screen.contains("You duplicate S1's request for term 128, on its way to S5.")
+  expect screen.contains("In flight: 521")
+  expect student.press("{down}{down}x")
+    .contains("You drop S1's request for term 129, on its way to S2.")
+  expect student.press("{left}{left}").contains("In flight: 520")
+  expect student.press("d").contains("branch 1 of 1 · step 131 of 132")
+  expect student.press("{home}{right.repeat(10)}").contains("T8═T9═T═│T══")
+}

@@ -553,3 +553,52 @@ test "a stale leader is magenta, and the votes responsible for a failure are red
   expect broken.colors_of("← responsible") + broken.colors_of("voted for both")
     == List.filled(3, Color.red)
 }
+
+test "when all five servers win one term, every vote is responsible" {
+  var student = Student.new(:generous_voter)
+  _ = student.play("t1 t2 t3 t4 t5 {elect(1, 2, 3)} {elect(2, 3, 4)} {elect(3, 4, 5)}")
+  board = student.play("{elect(4, 5, 1)} {elect(5, 1, 2)}")
+  expect board.contains("step 25 of 25")
+  expect panel_of(board)
+    == [
+      "FAILURE: five winners of term 1",
+      "S1 won t1 at 9: S1! S2! S3!",
+      "S2 won t1 at 13: S2! S3! S4!",
+      "S1 voted for S1, S4 and S5.",
+      "3 more wins: w traces the votes",
+    ].join(" ")
+  expect student.read_trace().blamed == [1, 2, 3, 4, 5, 6, 7, 10, 11, 14, 15, 18, 19, 22, 23]
+
+  rewound = student.press("w\r")
+  expect rewound.contains("step 23 of 25") and rewound.contains("four winners")
+}
+
+test "the page tells of a replaced leader before one that has forgotten its win" {
+  var student = Student.new(:forgotten_term)
+  _ = student.play("t1 t1 t1 {elect(1, 2, 3)} c1 u1 t1 {elect(1, 4, 5)}")
+  board = student.play("t4 c2 u2 {elect(4, 2, 5)}")
+  expect board.contains("step 21 of 21") and board.count("stale ★") == 2
+  expect panel_of(board).contains("S1, S4 still lead earlier terms, but S1 has won term 3.")
+
+  page = prose_of(student.press("w"))
+  places = [
+    "S4 still leads term 2, but S1 has won term 3.",
+    "a missing safeguard has left S1 S2 in an earlier term",
+    "S1 has forgotten winning term 3, and now leads term 1.",
+  ].map(words => page.find_bytes(words) else panic("it doesn't say {words}"))
+  expect places.is_sorted()
+}
+
+test "while all is calm, the panel lists just the last four wins" {
+  var student = Student.new(:two_is_enough)
+  board = student.play("t1 R12 v21 t2 R23 v32 t3 R34 v43 t4 R45 v54 t5 R51 v15 h52 h53 h54")
+  expect board.contains("step 18 of 18")
+  expect panel_of(board)
+    == [
+      "OK: no term has two winners",
+      "S2 won t2 at 6: S2 S3",
+      "S3 won t3 at 9: S3 S4",
+      "S4 won t4 at 12: S4 S5",
+      "S5 won t5 at 15: S5 S1",
+    ].join(" ")
+}

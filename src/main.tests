@@ -1,6 +1,7 @@
 // These tests run the real main on a fake terminal. Time is simulated, so waiting takes no time.
 import sockets { FakeSignals }
 import system { FakeDisk, FakeEnv, FakeLog, FakeStdin, FakeStdout }
+import tasks
 import unix { FakeTerminal }
 
 with Env = FakeEnv.new(),
@@ -43,6 +44,18 @@ test "the terminal is put back after SIGTERM" {
 test "it says so if there's no terminal" {
   Terminal.attached = false
   expect main() == 1 and Log.lines.any(line => line.contains("can't use the terminal"))
+}
+
+test "--help prints the usage" {
+  run_as_written()
+  Env.arguments = ["--help"]
+  tasks.each_index(1, _ => { _ = main() })  // It ends by quitting, which a test can't do itself.
+  expect Stdout.out.starts_with("usage: stepper [FILE]")
+}
+
+test "a second file is refused" {
+  Env.arguments = ["a", "b"]
+  expect main() == 2 and Log.lines.any(line => line.contains("too many arguments"))
 }
 
 fn exit_code_after(keys: Str) -> u8 {

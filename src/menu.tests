@@ -121,3 +121,13 @@ test "short of Enter, all is as it would be if I had never moved the list's high
 
   expect looks > 0
 }
+
+test "another page that's opened from the list, or from its help, forgets the highlight" {
+  var student = Student.new(:forgotten_vote)
+  expect student.press("tl{down}?w").contains("The checker at step 1")
+  expect student.press(escape).contains("Lesson 4: The forgotten vote")
+  expect is_the_list(student.press("?l"))
+  expect ui.highlighted_text(student.frame()).contains("4  The forgotten vote")
+  expect student.press("{down}r").contains("Lesson 4, branch 1, with the safeguard put back")
+  expect student.press(escape).contains("Lesson 4: The forgotten vote")
+}

@@ -116,6 +116,14 @@ test "a leader's heartbeat becomes a candidate's request" {
   expect student.press(up).contains("S1 times out, runs for term 2")
 }
 
+test "after a skipped step, a server is the same although its votes have other steps" {
+  var student = after_playing(:two_is_enough, "t1 r12 v21 xh12 t3 r34")
+  page = prose_of(student.press("r{end}"))
+  expect page.contains("S3 candidate t1, for S3, has S3 = S3 candidate t1, for S3, has S3")
+  expect page.contains("10 in flight, 3 only here ≠ 7 in flight")
+  expect student.steps_with("≠") == [3, 4] and student.steps_with("skipped") == [4]
+}
+
 test "the same server gives up in the replay, and playing on makes that move too" {
   var student = after_playing(:forgotten_vote, "t1 t5 g1 r51")
   page = prose_of(student.press("r{up}"))
