@@ -45,3 +45,18 @@ class Branch:
 def timeouts(server, count):
     """As if t had been held down. Each leaves four requests in flight."""
     return [{"time_out": f"s{server}"}] * count
+
+
+def one_term_won_1401_times():
+    """In lesson 8, S1 wins term 1 701 times, and then S2 wins it 700 times. That's 9,809 steps."""
+    branch = Branch()
+    branch.elect(1, 2, 3)
+    for _ in range(700):
+        branch.crash_and_restart(1)
+        branch.elect(1, 4, 5)
+    branch.crash_and_restart(2, 4, 5)
+    branch.elect(2, 4, 5)
+    for _ in range(699):
+        branch.crash_and_restart(2)
+        branch.elect(2, 4, 5)
+    return branch.moves
