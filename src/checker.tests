@@ -1,6 +1,6 @@
 import random
 import ./cluster { Event }
-import ./scripts { chosen_move, played }
+import ./scripts { each_lesson, forgotten_vote, played, random_move }
 import ./server { Safeguard }
 
 fn faults_after(script: Str, missing: Safeguard) -> List<Fault> {
@@ -16,7 +16,7 @@ test "a split vote, one leader, and a leader that was replaced and knows it are 
 }
 
 test "a stale leader is only a scare, whatever is missing" {
-  missing: Safeguard? = if each(true, false) { none } else { each(Safeguard.all) }
+  missing = each_lesson()
   state = played("t1 r12 r13 v21 v31 t2 r23 r24 v32 v42", missing)
   expect verdict(state) is :scare(found) and found.stale == [:s1] and found.latest.winner == :s2
 }
@@ -42,7 +42,7 @@ test "of two broken terms, the one that broke first is reported" {
 }
 
 test "a forgotten vote is traced to the voter that forgot" {
-  found = verdict(played("t1 t5 r12 r13 v21 v31 c3 u3 r53 r54 v35 v45", :saved_vote))
+  found = verdict(played(forgotten_vote, :saved_vote))
   expect found is :failure(failure) and failure.faults() == [:double_vote(:s3)]
   expect found.blamed() == [
     Ballot { voter: :s3, term: 1, cast_at: 4, counted_at: 6 },
@@ -127,9 +127,7 @@ fn random_failures(missing: Safeguard, games: Int) -> Int {
   var rng = random.new(1), failures = 0
   for _ in 0..games {
     var state = Cluster.new(missing), events = List<Event>()
-    for _ in 0..60 {
-      events.push(state.apply(chosen_move(state, rng.below(10_000))))
-    }
+    for _ in 0..60 { events.push(state.apply(random_move(state, edit rng))) }
 
     for win in state.wins {
       expect win.ballots.all(it => was_cast(it, win.winner, events))

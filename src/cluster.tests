@@ -1,5 +1,5 @@
 import random
-import ./scripts { chosen_move, played }
+import ./scripts { chosen_move, each_lesson, played, random_move }
 
 fn Cluster.traffic(self) -> Text {
   @in_flight.list().map(it => "{it.kind.name} {it.from.label}>{it.to.label} {it.term}").join(", ")
@@ -97,13 +97,13 @@ test "with every safeguard on, no two servers ever lead the same term" (choices:
 }
 
 test "in every lesson, the record has just the times that a server became leader" {
-  missing: Safeguard? = if each(true, false) { none } else { each(Safeguard.all) }
+  missing = each_lesson()
   var rng = random.new(1), total = 0
   for _ in 0..100 {
     var state = Cluster.new(missing), seen = List<Win>()
     for step in 1..=60 {
       before = copy state
-      _ = state.apply(chosen_move(state, rng.below(10_000)))
+      _ = state.apply(random_move(state, edit rng))
       for winner in Name.all {
         one = state.server(winner)
         if one.role is :leader and before.server(winner).role is not :leader {

@@ -1,6 +1,6 @@
 import random
 import ./lessons { Lesson }
-import ./scripts { chosen_move, parse_move }
+import ./scripts { five_long_rows, parse_move, random_move }
 import ./server { Ballot, Server }
 import ./student { Student, down, end, escape, home, left, right }
 
@@ -115,7 +115,7 @@ fn with_close_branches(lesson: Lesson, edit rng: random.Rng) -> Student {
         if rng.below(4) > 0 and rng.choice(votes) is some(at) {
           :deliver(at)
         } else {
-          chosen_move(state, rng.below(10_000))
+          random_move(state, edit rng)
         }
       )
     }
@@ -157,14 +157,10 @@ test "one voter's old and current votes are both shown, whichever was counted fi
   expect wording.standing(:s1, one) == "S1 candidate t2, for S1, has S2(t1) S2"
 }
 
-// In each of the last two of five branches, every server ends as a candidate in term 10 that has
-// counted an old vote. They differ from the start.
+// The last two of five branches end with five long rows, and differ from the start.
 fn with_five_long_rows() -> Student {
   var student = Student.new(:late_mail)
-  asking = "t1 r12 t2 r23 t3 r34 t4 r45 t5 r51"
-  running = "{"t1 ".repeat(5)}{"t2 ".repeat(8)}{"t3 ".repeat(7)}{"t4 ".repeat(6)}{"t5 ".repeat(5)}"
-  whole = "{asking} {running} v21 v32 v43 v54 v15"
-  for script in ["c1", "c2", "c3", "c4 u4 {whole}", whole] {
+  for script in ["c1", "c2", "c3", "c4 u4 {five_long_rows()}", five_long_rows()] {
     student.app.go_to_step(0)
     for word in script.words() {
       student.app.play(parse_move(student.app.history().now(), word))

@@ -1,11 +1,9 @@
 import random
 import extra/tui { Color }
 import ./lessons { Lesson }
-import ./scripts { chosen_move, elect, parse_move }
+import ./scripts { elect, find_message, forgotten_vote, parse_move, random_move }
 import ./server { Message, Name }
 import ./student { Student, down, end, escape, home, left, up }
-
-const forgotten_vote = "t1 t5 r12 r13 v21 v31 c3 u3 r53 r54 v35 v45"
 
 test "the panel follows the election from calm to a scare, which isn't called a failure" {
   var student = Student.new()
@@ -80,7 +78,7 @@ fn broken_at_random(lesson: Lesson, edit rng: random.Rng) -> Student {
   loop {
     var state = Cluster.new(lesson.missing), moves = List<cluster.Move>()
     for _ in 0..60 {
-      move = chosen_move(state, rng.below(10_000))
+      move = random_move(state, edit rng)
       _ = state.apply(move)
       moves.push(move)
     }
@@ -217,11 +215,7 @@ fn after_many_elections(lesson: Lesson, edit rng: random.Rng) -> Student {
     candidate = names[0]
     if app.history().now().server(candidate).role is :follower { app.play(:time_out(candidate)) }
     for voter in names[1..3] {
-      request = app.history()
-        .now().in_flight
-        .list()
-        .map(it => it.kind is :request and it.from == candidate and it.to == voter)
-        .find_last_where(fits => fits)
+      request = find_message(app.history().now(), "R{Int(candidate) + 1}{Int(voter) + 1}")
       app.play(:deliver(request else continue))
       app.play(:deliver(app.history().now().in_flight.size - 1))
     }
@@ -415,7 +409,7 @@ test "in every lesson, a scare's page says that the voters refuse old terms just
     }
 
     for _ in 0..rng.below(12) {
-      student.app.play(chosen_move(student.app.history().now(), rng.below(10_000)))
+      student.app.play(random_move(student.app.history().now(), edit rng))
     }
 
     state = student.app.history().now()

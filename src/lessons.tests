@@ -1,5 +1,5 @@
 import ./findings
-import ./scripts { played, recorded }
+import ./scripts { forgotten_vote, played, recorded }
 import ./student { Student, end }
 
 // Each of these does what the lesson's last hint says.
@@ -7,7 +7,7 @@ table solution(lesson: Lesson) -> Str {
   :warm_up        => "t1 r12 r13 v21 v31 t2 r23 r24 v32 v42"
   :generous_voter => "t1 t5 r12 r13 v21 v31 r53 r54 v35 v45"
   :two_is_enough  => "t1 t5 r12 v21 r54 v45"
-  :forgotten_vote => "t1 t5 r12 r13 v21 v31 c3 u3 r53 r54 v35 v45"
+  :forgotten_vote => forgotten_vote
   :own_vote       => "t1 t5 r12 r13 v21 v31 r54 r51 v45 v15"
   :echo           => "t1 t5 r12 dv21 v21 v21 r54 dv45 v45 v45"
   :clean_slate    => "t1 t5 r12 r13 v21 v31 h13 r53 r54 v35 v45"

@@ -5,7 +5,7 @@ import ./checker
 import ./cluster { Cluster }
 import ./findings
 import ./lessons { Lesson }
-import ./scripts { chosen_move, parse_move, played, recorded }
+import ./scripts { five_long_rows, forgotten_vote, parse_move, played, random_move, recorded }
 import ./server { Name }
 import ./student { Student, down, end, escape, home, left, right, up }
 
@@ -17,9 +17,7 @@ fn after_playing(lesson: Lesson, script: Str) -> Student {
   student
 }
 
-fn with_a_forgotten_vote() -> Student {
-  after_playing(:forgotten_vote, "t1 t5 r12 r13 v21 v31 c3 u3 r53 r54 v35 v45")
-}
+fn with_a_forgotten_vote() -> Student { after_playing(:forgotten_vote, forgotten_vote) }
 
 fn selected_row(screen: Str) -> Text {
   screen.lines().first_where(row => row.starts_with("▶ ")) else panic("no step is selected")
@@ -234,7 +232,7 @@ test "in every lesson, each step shows that moment of my branch beside that of t
     var student = Student.new(lesson), moments = List<Cluster>()
     student.session.resize((120, 24))
     for _ in 0..40 {
-      student.app.play(chosen_move(student.app.history().now(), rng.below(10_000)))
+      student.app.play(random_move(student.app.history().now(), edit rng))
       moments.push(student.app.history().now())
     }
 
@@ -249,11 +247,8 @@ test "in every lesson, each step shows that moment of my branch beside that of t
 }
 
 test "the selected step stays in view while the servers' rows grow and shrink" {
-  // Every server ends as a candidate in term 10 that has counted an old vote, which takes two rows.
   var student = Student.new(:late_mail)
-  asking = "t1 r12 t2 r23 t3 r34 t4 r45 t5 r51"
-  running = "{"t1 ".repeat(5)}{"t2 ".repeat(8)}{"t3 ".repeat(7)}{"t4 ".repeat(6)}{"t5 ".repeat(5)}"
-  for word in "{asking} {running} v21 v32 v43 v54 v15".words() {
+  for word in five_long_rows().words() {
     student.app.play(parse_move(student.app.history().now(), word))
   }
 
@@ -320,7 +315,7 @@ test "in every lesson, playing on is just like making the replay's moves by hand
     student.app.open_lesson(lesson)
     student.app.go_to_step(rng.below(student.app.history().moves().size + 1))
     for _ in 0..1 + rng.below(20) {
-      student.app.play(chosen_move(student.app.history().now(), rng.below(10_000)))
+      student.app.play(random_move(student.app.history().now(), edit rng))
     }
 
     student.app.has_unsaved_moves = false

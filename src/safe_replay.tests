@@ -1,5 +1,5 @@
 import random
-import ./scripts { chosen_move, played, recorded }
+import ./scripts { forgotten_vote, played, random_move, recorded }
 import ./server { Name, Safeguard, Server }
 
 // The numbers of the steps that pass this test.
@@ -12,7 +12,7 @@ fn SafeReplay.marked(self) -> List<Int> { @steps_where(step => step.differs()) }
 fn SafeReplay.skipped(self) -> List<Int> { @steps_where(step => step.safe is none) }
 
 test "a vote that has become a refusal is still delivered" {
-  replay = SafeReplay.of(recorded("t1 t5 r12 r13 v21 v31 c3 u3 r53 r54 v35 v45", :saved_vote))
+  replay = SafeReplay.of(recorded(forgotten_vote, :saved_vote))
   expect replay.marked() == [7, 8, 9, 11, 12] and replay.skipped().is_empty()
   expect replay.state_after(12) == played("t1 t5 r12 r13 v21 v31 c3 u3 r53 r54 n35 v45")
 }
@@ -77,8 +77,9 @@ test "after thousands of timeouts that differ, drops of their requests don't" {
 // What a plain replay has after each step.
 data Expected { state: Cluster, event: Event?, differs: Bool }
 
-// A plain replay, from the ticket's words. It labels each of the safe cluster's moves with the
-// branch's step, and looks through every message for a counterpart.
+// A slow model of the rules for a replay in NOTES.md, which shares no code with `SafeReplay`. It
+// labels each of the safe cluster's moves with the branch's step, and looks through every message
+// for a counterpart.
 fn plain_replay(tried: History) -> List<Expected> {
   var mine = Cluster.new(tried.missing), safe = Cluster.new(none)
   var branch_steps = Map<Int, Int>(), all = List<Expected>()
@@ -127,7 +128,7 @@ test "in every lesson, each step is what a plain replay makes of it" {
   var rng = random.new(1), marked = 0
   for _ in 0..150 {
     var tried = History.new(missing)
-    for _ in 0..60 { _ = tried.play(chosen_move(tried.now(), rng.below(10_000))) }
+    for _ in 0..60 { _ = tried.play(random_move(tried.now(), edit rng)) }
 
     replay = SafeReplay.of(tried)
     expect replay.steps.map(step => step.played) == history.replay(missing, tried.moves()).events

@@ -1,7 +1,24 @@
 // Ways for tests to choose moves: by a short script, or from generated numbers.
+import random
 import ./cluster { Cluster, Move }
 import ./history { History }
 import ./server { Kind, Name, Safeguard }
+
+// S3 forgets its vote for S1 in a crash, and backs S5. In lesson 4, both win term 1.
+pub const forgotten_vote = "t1 t5 r12 r13 v21 v31 c3 u3 r53 r54 v35 v45"
+
+// In lesson 9, every server ends as a candidate in term 10 that has counted an old vote. That takes
+// two rows of a comparison.
+pub fn five_long_rows() -> Text {
+  asking = "t1 r12 t2 r23 t3 r34 t4 r45 t5 r51"
+  running = "{"t1 ".repeat(5)}{"t2 ".repeat(8)}{"t3 ".repeat(7)}{"t4 ".repeat(6)}{"t5 ".repeat(5)}"
+  "{asking} {running} v21 v32 v43 v54 v15"
+}
+
+// Tries a rule with every safeguard on, and then with each one off.
+pub fn each_lesson() -> Safeguard? {
+  if each(true, false) { none } else { each(Safeguard.all) }
+}
 
 // Reads one word of a script.
 // - "t1", "c1" and "u1" time out, crash and restart S1, and "g1" makes it give up.
@@ -14,15 +31,20 @@ pub fn parse_move(state: Cluster, word: Str) -> Move {
     'c' => :crash(name_of(word[1]))
     'u' => :restart(name_of(word[1]))
     'g' => :give_up(name_of(word[1]))
-    'x' => :drop(find_message(state, word[1..]))
-    'd' => :duplicate(find_message(state, word[1..]))
-    else => :deliver(find_message(state, word))
+    'x' => :drop(position_of(state, word[1..]))
+    'd' => :duplicate(position_of(state, word[1..]))
+    else => :deliver(position_of(state, word))
   }
 }
 
 fn name_of(digit: u8) -> Name { Name.all[digit - '1'] }
 
-fn find_message(state: Cluster, word: Str) -> Size {
+fn position_of(state: Cluster, word: Str) -> Size {
+  find_message(state, word) else panic("{word} isn't in flight")
+}
+
+// The position of the message that a word such as "R12" names, if that's in flight.
+pub fn find_message(state: Cluster, word: Str) -> Size? {
   kind: Kind = match word[0] {
     'r' | 'R' => :request
     'v' => :vote
@@ -33,8 +55,7 @@ fn find_message(state: Cluster, word: Str) -> Size {
   from = name_of(word[1])
   to = name_of(word[2])
   fitting = state.in_flight.list().map(it => it.kind == kind and it.from == from and it.to == to)
-  found = if word[0] == 'R' { fitting.find_last_where(fits => fits) } else { fitting.find(true) }
-  found else panic("{word} isn't in flight")
+  if word[0] == 'R' { fitting.find_last_where(fits => fits) } else { fitting.find(true) }
 }
 
 // The script that elects a candidate with two voters, who are each named by their number.
@@ -71,4 +92,8 @@ pub fn chosen_move(state: Cluster, choice: Size) -> Move {
   if state.server(name).role is :down { return :restart(name) }
   if action == 1 and state.server(name).role is not :follower { return :give_up(name) }
   if action == 0 { :crash(name) } else { :time_out(name) }
+}
+
+pub fn random_move(state: Cluster, edit rng: random.Rng) -> Move {
+  chosen_move(state, rng.below(10_000))
 }

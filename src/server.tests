@@ -1,4 +1,5 @@
 // The server under test is S1.
+import ./scripts { each_lesson }
 
 fn Server.hear(
   edit self,
@@ -21,11 +22,6 @@ fn leader(term: Int) -> Server {
   _ = server.hear(:vote, :s2, term)
   _ = server.hear(:vote, :s3, term)
   server
-}
-
-// Tries a rule with every safeguard on, and then with each one off.
-fn each_lesson() -> Safeguard? {
-  if each(true, false) { none } else { each(Safeguard.all) }
 }
 
 test "a timeout starts the next term, with the server's own vote" {

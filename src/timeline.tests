@@ -1,7 +1,7 @@
 import random
 import ./cluster { Cluster, Move }
 import ./lessons { Lesson }
-import ./scripts { chosen_move }
+import ./scripts { random_move }
 import ./student { Student, end, home, left }
 
 test "each lane shows its server's role and what it did" {
@@ -87,7 +87,7 @@ test "in every lesson, a mark that means no change is only for a server that did
   for _ in 0..100 {
     var state = Cluster.new(lesson.missing)
     for _ in 0..60 {
-      event = state.apply(chosen_move(state, rng.below(10_000)))
+      event = state.apply(random_move(state, edit rng))
       if mark(event) is "o" | "no" | "x" | "d" | "♥" { expect event.after == event.before }
     }
   }
