@@ -1,3 +1,4 @@
+import ./screens { prose_of }
 import ./scripts { played }
 import ./student { Student, down, end, home, left, right, up }
 
@@ -81,7 +82,7 @@ test "a message's term stays apart from what follows it" {
 // The rows of a server's card, without its borders.
 fn card(screen: Str, number: Size) -> Text {
   rows = screen.lines()[3..6].map(row => copy row.split_text("││").list()[number - 1])
-  rows.join(" ").replace("│", "").words().list().join(" ")
+  prose_of(rows.join(" "))
 }
 
 const split_vote = "t1 t5 r12 v21 r54 v45 c3"

@@ -1,6 +1,6 @@
 import random
 import ./lessons { Lesson }
-import ./scripts { five_long_rows, parse_move, random_move }
+import ./scripts { five_long_rows, random_move }
 import ./server { Ballot, Server }
 import ./student { Student, down, end, escape, home, left, right }
 
@@ -99,9 +99,7 @@ test "the order in which votes were counted makes no difference" {
 // their few moves deliver those votes, so they often end nearly alike.
 fn with_close_branches(lesson: Lesson, edit rng: random.Rng) -> Student {
   var student = Student.new(lesson)
-  for word in "t1 r12 r13 t1 r12 r13 dv21".words() {
-    student.app.play(parse_move(student.app.history().now(), word))
-  }
+  student.set_up("t1 r12 r13 t1 r12 r13 dv21")
 
   (fork, length) = (student.app.history().step, 1 + rng.below(3))
   while student.app.history().branches.size == 1 {
@@ -162,9 +160,7 @@ fn with_five_long_rows() -> Student {
   var student = Student.new(:late_mail)
   for script in ["c1", "c2", "c3", "c4 u4 {five_long_rows()}", five_long_rows()] {
     student.app.go_to_step(0)
-    for word in script.words() {
-      student.app.play(parse_move(student.app.history().now(), word))
-    }
+    student.set_up(script)
   }
 
   student

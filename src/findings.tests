@@ -1,7 +1,8 @@
 import random
 import extra/tui { Color }
 import ./lessons { Lesson }
-import ./scripts { elect, find_message, forgotten_vote, parse_move, random_move }
+import ./screens { prose_of }
+import ./scripts { elect, find_message, forgotten_vote, random_move }
 import ./server { Message, Name }
 import ./student { Student, down, end, escape, home, left, up }
 
@@ -389,9 +390,6 @@ test "the panel says that a scare is allowed, however many leaders are stale" {
   expect screen.count("stale ★") == 3 and screen.contains("allowed.")
 }
 
-// The page's sentences, without its border or the breaks between its rows.
-fn prose_of(screen: Str) -> Text { screen.replace("│", " ").words().list().join(" ") }
-
 test "a scare isn't explained by a safeguard that has just failed" {
   var student = Student.new(:forgotten_term)
   expect student.play("t1 r12 r13 v21 v31 t2 r23 r24 v32 v42 c3 u3 h13").contains("It follows S1.")
@@ -404,13 +402,9 @@ test "in every lesson, a scare's page says that the voters refuse old terms just
   for _ in 0..30 {
     // S1 leads term 1. S2 has its votes for term 2 in flight, and may run again before they come.
     var student = Student.new(lesson)
-    for word in "t1 r12 r13 v21 v31 t2 r23 r24 {["", "t2"][rng.below(2)]} v32 v42".words() {
-      student.app.play(parse_move(student.app.history().now(), word))
-    }
+    student.set_up("t1 r12 r13 v21 v31 t2 r23 r24 {["", "t2"][rng.below(2)]} v32 v42")
 
-    for _ in 0..rng.below(12) {
-      student.app.play(random_move(student.app.history().now(), edit rng))
-    }
+    student.set_up_at_random(rng.below(12), edit rng)
 
     state = student.app.history().now()
     :scare(found) = checker.verdict(state) else continue
@@ -449,9 +443,7 @@ fn Student.elect_anyone(edit self, term: Int, edit rng: random.Rng) {
   rng.shuffle(edit numbers)
   restarts = numbers[..3].map(number => "c{number} u{number}").join(" ")
   timeouts = "t{numbers[0]} ".repeat(term)
-  for word in "{restarts} {timeouts}{elect(numbers[0], numbers[1], numbers[2])}".words() {
-    @app.play(parse_move(@app.history().now(), word))
-  }
+  @set_up("{restarts} {timeouts}{elect(numbers[0], numbers[1], numbers[2])}")
 }
 
 // The sentences in the board's right-hand panel.

@@ -1,6 +1,5 @@
 import random
 import system { FakeDisk }
-import ./notebook
 import ./student { Student, down, end, escape, home, left, up }
 
 with Fs, Disk, FileInfo, FileControl = FakeDisk.new()
@@ -80,12 +79,12 @@ test "a save from the list keeps the lesson that I was in" {
   _ = student.press("l{down}sq")
   expect student.session.has_quit()
 
-  var later = Student { ..Student.new(), app: App.new(notebook.load("unused.json")) }
+  var later = Student.load("unused.json")
   expect later.press("").contains("Lesson 1:")
 }
 
 test "help that was opened from the list closes back to it, with its highlight" {
-  var student = Student { ..Student.new(), app: App.new(none) }
+  var student = Student.of(App.new(none))
   list = student.press("{down}{down}")
   expect list.contains(lessons.challenge(:two_is_enough))
     and student.press("?").contains("Esc back")

@@ -5,7 +5,8 @@ import ./checker
 import ./cluster { Cluster }
 import ./findings
 import ./lessons { Lesson }
-import ./scripts { five_long_rows, forgotten_vote, parse_move, played, random_move, recorded }
+import ./screens { prose_of }
+import ./scripts { five_long_rows, forgotten_vote, played, recorded }
 import ./server { Name }
 import ./student { Student, down, end, escape, home, left, right, up }
 
@@ -38,9 +39,6 @@ fn Student.steps_with(edit self, text: Str) -> List<Int> {
 
   steps
 }
-
-// The screen's words, without the breaks between its rows or the gaps between its sides.
-fn prose_of(screen: Str) -> Text { screen.words().list().join(" ") }
 
 test "the page opens where the safeguard first acts, and shows how it stops the attack" {
   var student = with_a_forgotten_vote()
@@ -232,7 +230,7 @@ test "in every lesson, each step shows that moment of my branch beside that of t
     var student = Student.new(lesson), moments = List<Cluster>()
     student.session.resize((120, 24))
     for _ in 0..40 {
-      student.app.play(random_move(student.app.history().now(), edit rng))
+      student.set_up_at_random(1, edit rng)
       moments.push(student.app.history().now())
     }
 
@@ -248,9 +246,7 @@ test "in every lesson, each step shows that moment of my branch beside that of t
 
 test "the selected step stays in view while the servers' rows grow and shrink" {
   var student = Student.new(:late_mail)
-  for word in five_long_rows().words() {
-    student.app.play(parse_move(student.app.history().now(), word))
-  }
+  student.set_up(five_long_rows())
 
   last = student.app.history().step
   _ = student.press("r")
@@ -314,14 +310,12 @@ test "in every lesson, playing on is just like making the replay's moves by hand
     // A rewind makes replays that share their start, so the first lesson gets forks to follow.
     student.app.open_lesson(lesson)
     student.app.go_to_step(rng.below(student.app.history().moves().size + 1))
-    for _ in 0..1 + rng.below(20) {
-      student.app.play(random_move(student.app.history().now(), edit rng))
-    }
+    student.set_up_at_random(1 + rng.below(20), edit rng)
 
     student.app.has_unsaved_moves = false
     replay = SafeReplay.of(student.app.history())
     step = 1 + rng.below(replay.steps.size)
-    var by_hand = Student { ..Student.new(), app: student.app }
+    var by_hand = Student.of(student.app)
     _ = by_hand.press("l{home}\r{home}")
     for move in replay.moves_through(step) { _ = by_hand.make(move) }
 

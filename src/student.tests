@@ -1,11 +1,12 @@
 // Types at the interface and reads its screen, with no terminal.
+import random
 import extra/term_ui as ui
 import extra/tui { Color, Frame }
 import ./app { App }
 import ./cluster { Move }
 import ./lessons { Lesson }
 import ./notebook { Notebook }
-import ./scripts { parse_move }
+import ./scripts { parse_move, random_move }
 import ./view
 
 pub const escape = "\x1b"
@@ -21,8 +22,13 @@ pub type Student { pub app: App, pub session: ui.Session }
 pub fn Student.new(lesson: Lesson = :warm_up) -> Student {
   var app = App.new(Notebook.new())
   app.notebook.lesson = lesson
-  Student { app, session: ui.Session.new((80, 24)) }
+  Student.of(app)
 }
+
+pub fn Student.of(take app: App) -> Student { Student { app, session: ui.Session.new((80, 24)) } }
+
+// Starts as the program does, from a file on the test's fake disk.
+pub fn Student.load(file: Path) -> Student { Student.of(App.new(notebook.load(file))) }
 
 pub fn Student.frame(edit self) -> Frame {
   edit app = @app
@@ -46,6 +52,15 @@ pub fn Student.colors_of(edit self, text: Str) -> List<Color> {
 pub fn Student.play(edit self, script: Str) -> Text {
   for word in script.words() { _ = @make(parse_move(@app.history().now(), word)) }
   @press("")
+}
+
+// Plays a script with no keys or screens, which is quicker and leaves the selections alone.
+pub fn Student.set_up(edit self, script: Str) {
+  for word in script.words() { @app.play(parse_move(@app.history().now(), word)) }
+}
+
+pub fn Student.set_up_at_random(edit self, moves: Int, edit rng: random.Rng) {
+  for _ in 0..moves { @app.play(random_move(@app.history().now(), edit rng)) }
 }
 
 pub fn Student.make(edit self, move: Move) -> Text {

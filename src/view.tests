@@ -2,7 +2,6 @@ import json
 import random
 import system { FakeDisk }
 import ./cluster { Cluster, Move }
-import ./notebook
 import ./scripts { parse_move }
 import ./lessons { Lesson }
 import ./student { Student, down, end, escape, home, left, right, up }
@@ -129,7 +128,7 @@ test "branches in which a server gives up are saved, and so is my place" {
   _ = student.press("s")
   expect student.session.has_quit()
 
-  var later = Student { ..Student.new(), app: App.new(notebook.load("unused.json")) }
+  var later = Student.load("unused.json")
   expect later.app.notebook == student.app.notebook
   screen = later.press("")
   expect screen.contains("branch 2 of 2 · step 8 of 8") and screen.contains("8. S1 gives up")
@@ -185,7 +184,7 @@ test "a file with look-alike branches opens as it was, and either copy stays on 
   // An earlier version saved these moves, after each copy had been delivered in turn.
   text = `{"lesson":"echo","histories":[{"lesson":"echo","branch":1,"step":3,"branches":[[{"time_out":"s1"},{"duplicate":0},{"deliver":0}],[{"time_out":"s1"},{"duplicate":0},{"deliver":1}]]}]}`
   Fs.files["old.json"] = copy text.bytes
-  var student = Student { ..Student.new(), app: App.new(notebook.load("old.json")) }
+  var student = Student.load("old.json")
   expect student.press("").contains("branch 2 of 2 · step 3 of 3")
   expect student.press("b").contains("2  leaves 1 after step 2")
   expect student.press("b{left}{each("", up)}\r").contains("branch 2 of 2 · step 3 of 3")
@@ -210,7 +209,7 @@ fn late_in_a_session(lesson: Lesson, term: Size, script: Str) -> Student {
     "\{\"lesson\":\"{lesson.name}\",\"histories\":[\{\"lesson\":\"{lesson.name}\",",
     "\"branch\":301,\"step\":{moves.size},\"branches\":{json.encode(branches)}}]}",
   ])
-  Student { app: App.new(notebook.load("late.json")), session: ui.Session.new((80, 24)) }
+  Student.load("late.json")
 }
 
 // A word, a number that's no larger than `limit`, or one letter and such a number, as in "t12".
