@@ -2,10 +2,11 @@
 import extra/term_ui as ui
 import extra/tui { Run }
 import ./app { App }
-import ./checker { Failure, Fault, Scare, Verdict }
+import ./checker { Failure, Fault, Verdict }
 import ./cluster { Cluster, Event, Win }
 import ./history
-import ./server { Ballot, Name }
+import ./scares
+import ./server { Ballot }
 import ./styles { run }
 import ./wording
 
@@ -35,7 +36,7 @@ pub fn panel(state: Cluster, verdict: Verdict) {
         for win in state.wins.last_items(4) { win_row(win, []) }
       }
       :scare(found) => {
-        ui.text("{brief_scare_summary(state, found)} Different terms are allowed.")
+        ui.text(scares.summary(state, found))
         styles.key_row([("w", "says why")])
       }
       :failure(found) => ui.with_size((_, rows) => brief_trace(found, verdict.blamed(), rows))
@@ -81,24 +82,6 @@ fn win_row(win: Win, blamed: [Ballot]) {
   ui.styled_text([run("{win.winner.label} won t{win.term} at {win.step}:")] + voters, wraps: false)
 }
 
-fn scare_summary(state: Cluster, found: Scare) -> Text {
-  leaders = found.stale.map(name => "{name.label} still leads term {state.server(name).term}")
-  "{leaders.join(", ")}, but {found.latest.winner.label} has won term {found.latest.term}."
-}
-
-fn forgotten_win_summary(state: Cluster, win: Win) -> Text {
-  "{win.winner.label} has forgotten winning term {win.term}, and now leads term {state.server(win.winner).term}."
-}
-
-// The panel has no room for several leaders' terms.
-fn brief_scare_summary(state: Cluster, found: Scare) -> Text {
-  if found.stale == [found.latest.winner] { return forgotten_win_summary(state, found.latest) }
-  if found.stale.size == 1 { return scare_summary(state, found) }
-
-  leaders = found.stale.map(name => name.label).join(", ")
-  "{leaders} still lead earlier terms, but {found.latest.winner.label} has won term {found.latest.term}."
-}
-
 fn fault_summary(fault: Fault, found: Failure) -> Text {
   match fault {
     :double_vote(voter) if found.winner_count() == 2 => "{voter.label} voted for both."
@@ -120,7 +103,9 @@ pub fn page(edit app: App) {
           "The checker keeps a record of every win in this branch, which no crash erases. It reports a failure as soon as two servers have won the same term. A split vote, or a term that nobody wins, is fine."
         ),
       )
-      :scare(found) => prose(verdict, () => explain_scare(replayed.state, found))
+      :scare(found) => prose(verdict, () => {
+        for paragraph in scares.paragraphs(replayed.state, found) { ui.text(paragraph) }
+      })
       :failure(found) => explain_failure(found, verdict, replayed.events)
     }
   })
@@ -145,40 +130,6 @@ fn prose(verdict: Verdict, paragraphs: fn()) {
     ui.styled_text([headline(verdict)])
     paragraphs()
   }))
-}
-
-fn explain_scare(state: Cluster, found: Scare) {
-  replaced = found.stale.filter(name => name != found.latest.winner)
-  if not replaced.is_empty() {
-    explain_replacement(state, Scare { ..found, stale: replaced })
-  }
-
-  if found.stale.has(found.latest.winner) {
-    ui.text(forgotten_win_summary(state, found.latest))
-    ui.text(
-      "A crash reset its term, so it ran again in an earlier one. That's allowed, since each term still has just one winner."
-    )
-  }
-
-  ui.text("To end the scare, deliver it any message from the later term. It will step down.")
-}
-
-fn explain_replacement(state: Cluster, found: Scare) {
-  ui.text(scare_summary(state, found))
-  behind = Name.all.filter(name => {
-    state.server(name).term < found.latest.term
-      and found.latest.ballots.any(ballot => ballot.voter == name)
-  })
-
-  harm = if behind.is_empty() {
-    "It does no harm, because the servers that elected its successor refuse anything from an earlier term."
-  } else {
-    "The servers that elected its successor should all refuse it, but a missing safeguard has left {wording.names(behind)} in an earlier term. That's still not two winners of one term."
-  }
-
-  ui.text(
-    "The rule is one winner for each term, and not one leader at a time. A leader that's cut off can't know that it has been replaced. {harm}"
-  )
 }
 
 // A trace may run to thousands of rows, so only the pieces that are in view are put into words.
