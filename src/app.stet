@@ -11,7 +11,7 @@ import ./wording
 pub type Page =
   | board
   | branches
-  | findings
+  | checker
   | replay
   | lessons(highlighted: Lesson)
   | help(list_behind: Lesson?)  // It has the list's highlight, if it was opened from there.

@@ -2,13 +2,14 @@
 import extra/term_ui as ui
 import ./app { App }
 import ./checker
+import ./checker_panel
 import ./cluster { Cluster, Event }
-import ./findings
 import ./history
 import ./lessons { Lesson }
 import ./server { Message, Name }
 import ./styles { run }
 import ./timeline
+import ./widgets
 import ./wording
 
 pub fn show(edit app: App) {
@@ -20,12 +21,12 @@ pub fn show(edit app: App) {
   ui.row(() => for name in Name.all { server_card(state, name, name == app.server) })
   ui.row(height: :fill, () => {
     messages(edit app, state)
-    findings.panel(state, verdict)
+    checker_panel.show(state, verdict)
   })
 
   timeline.show(app.history(), whole.events, verdict.blamed())
   ui.column(height: :fixed(2), () => narration(app, whole.events))
-  styles.key_row([
+  widgets.key_row([
     ("↑↓", "message"),
     ("Enter", "deliver"),
     ("x", "drop"),
@@ -50,7 +51,7 @@ fn other_keys(lesson: Lesson) {
     ("?", "help"),
     ("q", "quit"),
   ])
-  styles.key_row(keys)
+  widgets.key_row(keys)
 }
 
 fn handle_keys(edit app: App) {
@@ -174,5 +175,5 @@ fn narration(app: App, events: [Event]) {
     return ui.text("Five followers wait in term 0. Nothing happens until you press a key.")
   }
 
-  findings.retell(step, events)
+  widgets.retell(step, events)
 }

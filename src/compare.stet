@@ -3,12 +3,13 @@
 import extra/term_ui as ui
 import extra/tui { Run, Style }
 import ./app { App }
-import ./checker { Verdict }
+import ./checker
 import ./cluster { Cluster }
 import ./findings
 import ./history { History, Replay }
 import ./server { Message, Name }
 import ./styles { run }
+import ./widgets
 import ./wording
 
 const max_listed = 4  // More branches than this scroll.
@@ -34,7 +35,7 @@ pub fn show(edit app: App) {
     ui.with_size((columns, _) => side_by_side(app.history(), app.compared, columns))
   }
 
-  styles.key_row([
+  widgets.key_row([
     ("↑↓", "compare with"),
     ("Enter", "go to its end"),
     ("f", "go to the fork"),
@@ -57,20 +58,10 @@ fn branch_row(tried: History, branch: Size) {
       run(if branch == tried.branch { "▶ " } else { "  " }, styles.accent),
       run("{branch + 1}  {origin} ".pad_end(35)),
       run("{moves.size.with_noun("step", "steps")} ".pad_end(14)),
-      brief_headline(checker.verdict(history.replay(tried.missing, moves).state)),
+      findings.brief_headline(checker.verdict(history.replay(tried.missing, moves).state)),
     ],
     wraps: false,
   )
-}
-
-fn brief_headline(verdict: Verdict) -> Run {
-  text = match verdict {
-    :calm => "OK"
-    :scare(_) => "Harmless scare"
-    :failure(found) => "FAILURE in term {found.term}"
-  }
-
-  run(text, findings.headline(verdict).style)
 }
 
 fn side_by_side(tried: History, other: Size, columns: Size) {

@@ -1,5 +1,6 @@
 import random
 import extra/tui { Color }
+import ./cluster { Cluster, Win }
 import ./lessons { Lesson }
 import ./screens { panel_of, prose_of }
 import ./scripts { elect, find_message, forgotten_vote, random_move }

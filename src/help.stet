@@ -3,6 +3,7 @@ import extra/term_ui as ui
 import ./server { Role }
 import ./styles { run }
 import ./timeline
+import ./widgets
 
 const keys: List<(Text, Text)> = [
   ("↑ ↓", "pick a message"),
@@ -57,7 +58,7 @@ pub fn show() {
   ui.text(
     "t2 means term 2. A rewind erases nothing: make a different move from the past, and it starts a new branch. A server gets no messages while it's down."
   )
-  styles.key_row([("Esc", "back")])
+  widgets.key_row([("Esc", "back")])
 }
 
 fn entry(symbol: Str, width: Size, meaning: Str) {

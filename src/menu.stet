@@ -3,6 +3,7 @@ import extra/term_ui as ui
 import ./app { App }
 import ./lessons { Lesson }
 import ./styles { run }
+import ./widgets
 
 pub fn show(edit app: App, highlighted: Lesson) {
   var lesson = highlighted
@@ -21,7 +22,7 @@ pub fn show(edit app: App, highlighted: Lesson) {
     ui.text(lessons.challenge(lesson), style: styles.strong)
   })
 
-  styles.key_row([("↑↓", "choose"), ("Enter", "play"), ("?", "help"), ("q", "quit")])
+  widgets.key_row([("↑↓", "choose"), ("Enter", "play"), ("?", "help"), ("q", "quit")])
   if ui.is_pressed(:enter) { app.choose_lesson(lesson) }
 }
 

@@ -6,6 +6,7 @@ import ./compare
 import ./lessons
 import ./safe_replay { SafeReplay, Step }
 import ./styles { run }
+import ./widgets
 import ./wording
 
 pub fn show(edit app: App) {
@@ -18,7 +19,7 @@ pub fn show(edit app: App) {
 
   ui.separator()
   ui.with_size(height: :fit, (columns, _) => moment(app, replay, columns))
-  styles.key_row([
+  widgets.key_row([
     ("↑↓", "step"),
     ("Home End", "first, last"),
     ("←→", "difference"),

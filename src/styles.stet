@@ -1,5 +1,4 @@
 // The colors that the screens share. None carries meaning alone, so NO_COLOR loses nothing.
-import extra/term_ui as ui
 import extra/tui { Run, Style }
 import ./server { Kind, Role }
 
@@ -27,14 +26,3 @@ pub table of_kind(kind: Kind) -> Style {
 }
 
 pub fn run(text: Str, style: Style = Style {}) -> Run { Run { text, style } }
-
-// One row that says what some keys do.
-pub fn key_row(keys: [(Str, Str)]) {
-  var runs = List<Run>()
-  for at, (key, action) in keys {
-    gap = if at + 1 < keys.size { "  " } else { "" }
-    runs.extend([run(key, accent), run(" {action}{gap}", muted)])
-  }
-
-  ui.styled_text(runs, wraps: false)
-}

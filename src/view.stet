@@ -2,12 +2,13 @@
 import extra/term_ui as ui
 import ./app { App }
 import ./board
+import ./checker_page
 import ./compare
-import ./findings
 import ./help
 import ./menu
 import ./replay_page
 import ./styles
+import ./widgets
 
 const min_columns = 80
 const min_rows = 24
@@ -52,7 +53,7 @@ fn save(edit app: App, file: Path) -> Bool {
 
 fn quit_dialog(edit app: App, file: Path) {
   ui.dialog("quit", "You have moves that aren't saved", width: :fixed(56), () => {
-    styles.key_row([("s", "save and quit"), ("n", "quit without saving"), ("Esc", "stay")])
+    widgets.key_row([("s", "save and quit"), ("n", "quit without saving"), ("Esc", "stay")])
     if ui.is_pressed(:char('s')) {
       app.is_confirming_quit = false
       if save(edit app, file) { ui.quit() }
@@ -67,7 +68,7 @@ fn page(edit app: App) {
   match app.page {
     :board => board.show(edit app)
     :branches => compare.show(edit app)
-    :findings => findings.page(edit app)
+    :checker => checker_page.show(edit app)
     :replay => replay_page.show(edit app)
     :lessons(highlighted) => menu.show(edit app, highlighted)
     :help(_) => help.show()
@@ -75,7 +76,7 @@ fn page(edit app: App) {
 
   if ui.is_pressed(:escape) { app.close_page() }
   if ui.is_pressed(:char('b')) { app.toggle_branches() }
-  if ui.is_pressed(:char('w')) { app.toggle(:findings) }
+  if ui.is_pressed(:char('w')) { app.toggle(:checker) }
   if ui.is_pressed(:char('r')) { app.toggle_replay() }
   if ui.is_pressed(:char('l')) { app.toggle_lessons() }
   if ui.is_pressed(:char('?')) { app.toggle_help() }
