@@ -6,6 +6,7 @@ import ./app { App }
 import ./cluster { Move }
 import ./lessons { Lesson }
 import ./notebook { Notebook }
+import ./screens { Trace, trace_on }
 import ./scripts { parse_move, random_move }
 import ./view
 
@@ -46,6 +47,15 @@ pub fn Student.press(edit self, keys: Str) -> Text {
 // The color of each piece of the screen that has all of this text in one style, in reading order.
 pub fn Student.colors_of(edit self, text: Str) -> List<Color> {
   @frame().runs().join([]).filter(run => run.text.contains(text)).map(run => run.style.color)
+}
+
+// Reads the whole of the checker's page, on a tall screen, and goes back to the board.
+pub fn Student.read_trace(edit self) -> Trace {
+  @session.resize((80, 400))
+  page = @press("w")
+  _ = @press(escape)
+  @session.resize((80, 24))
+  trace_on(page)
 }
 
 // Plays a script of moves by the keys that a student would use, and returns the screen.
