@@ -7,7 +7,7 @@ import ./checker
 import ./cluster { Cluster }
 import ./findings
 import ./history { History, Replay }
-import ./server { Message, Name }
+import ./server { Message, Name, Server }
 import ./styles { run }
 import ./widgets
 import ./wording
@@ -109,18 +109,22 @@ fn side_by_side(tried: History, other: Size, columns: Size) {
 pub fn clusters(left: Cluster, right: Cluster, columns: Size) {
   pair(findings.headline(checker.verdict(left)), findings.headline(checker.verdict(right)))
   for name in Name.all {
-    a = wording.standing(name, left.server(name))
-    b = wording.standing(name, right.server(name))
-    if max(a.size, b.size) <= (columns - between_sides) / 2 {
-      contrast(a, b, a != b)
-    } else {
-      // The counted votes stay together, on a line of their own.
-      contrast(a.replace(", has", ",\nhas"), b.replace(", has", ",\nhas"), a != b)
-    }
+    server_row(name, left.server(name), right.server(name), room: (columns - between_sides) / 2)
   }
 
   (a, b) = (traffic(left), traffic(right))
   contrast(traffic_summary(a, b), traffic_summary(b, a), a != b)
+}
+
+// If either side is too long, the counted votes stay together, on a line of their own.
+fn server_row(name: Name, left: Server, right: Server, room: Int) {
+  fits = wording.standing(name, left).size <= room and wording.standing(name, right).size <= room
+  gap = if fits { " " } else { "\n" }
+  contrast(
+    wording.standing(name, left, gap),
+    wording.standing(name, right, gap),
+    not left.is_alike(right),
+  )
 }
 
 pub fn pair(left: Run, right: Run, between: Str = " ") {

@@ -1,7 +1,7 @@
 import random
 import ./lessons { Lesson }
 import ./scripts { five_long_rows, random_move }
-import ./server { Ballot, Server }
+import ./server { Ballot, Role }
 import ./student { Student, down, end, escape, home, left, right }
 
 // The same election twice. In branch 2, S3 crashes before the second request reaches it.
@@ -144,6 +144,29 @@ test "a server's row says = just when its role, term, vote and counted votes are
       is_alike = stand_alike(mine.server(name), other.server(name))
       expect screen.contains("= {name.label} ") == is_alike
       expect screen.contains("≠ {name.label} ") == not is_alike
+    }
+  }
+}
+
+// One of a few hundred servers, so that two are often alike or nearly so.
+fn small_server(edit rng: random.Rng) -> Server {
+  var tally = List<Ballot>()
+  for _ in 0..rng.below(4) {
+    voter = Name.all[rng.below(2)]
+    tally.push(Ballot { voter, term: 1 + rng.below(2), cast_at: rng.below(9), counted_at: 9 })
+  }
+
+  voted_for = Name.all[..2].get(rng.below(3))
+  Server { role: Role.all[rng.below(4)], term: 1 + rng.below(2), voted_for, tally }
+}
+
+test "two servers are alike just when their rows have the same words" {
+  var rng = random.new(1)
+  servers = List.filled_by(300, _ => small_server(edit rng))
+  rows = servers.map(one => wording.standing(:s1, one))
+  for i, a in servers {
+    for k, b in servers {
+      expect a.is_alike(b) == (rows[i] == rows[k]) and a.is_alike(b) == stand_alike(a, b)
     }
   }
 }

@@ -6,7 +6,6 @@ import ./checker
 import ./cluster { Cluster, Event, Move }
 import ./history { History }
 import ./server { Message, Name }
-import ./wording
 
 pub data Step {
   played: Event,
@@ -142,10 +141,7 @@ pub fn Step.differs(self) -> Bool {
   }
 
   if @played.what is :dropped(_) | :duplicated(_) { return false }
-
-  // Every key may ask this of each step, and putting two servers into words is slow.
-  if @played.after == safe.after { return false }
-  wording.standing(@played.subject, @played.after) != wording.standing(safe.subject, safe.after)
+  not @played.after.is_alike(safe.after)
 }
 
 fn message_of(event: Event) -> Message? {

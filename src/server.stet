@@ -56,6 +56,32 @@ pub table Reaction  | reply: Kind? | broadcast: Kind? {
   met_rival         | none         | none
 }
 
+// Whether a comparison or a replay calls two servers the same. The order of the counted votes and
+// their steps don't matter, but a voter that was counted twice does.
+pub fn Server.is_alike(self, other: Server) -> Bool {
+  claim result
+    == ((@role, @term, @voted_for) == (other.role, other.term, other.voted_for)
+      and every voter: Name {
+        every term: Int {
+          count_votes(self, voter, term) == count_votes(other, voter, term)
+        }
+      })
+
+  @role == other.role
+    and @term == other.term
+    and @voted_for == other.voted_for
+    and @tally.all(ballot => @count_like(ballot) == other.count_like(ballot))
+    and other.tally.all(ballot => @count_like(ballot) == other.count_like(ballot))
+}
+
+fn Server.count_like(self, ballot: Ballot) -> Int {
+  @tally.count(counted => counted.voter == ballot.voter and counted.term == ballot.term)
+}
+
+spec fn count_votes(one: Server, voter: Name, term: Int) -> Int {
+  one.tally.count(ballot => ballot.voter == voter and ballot.term == term)
+}
+
 pub fn votes_to_win(missing: Safeguard?) -> Int {
   if missing == :majority { 2 } else { 3 }
 }

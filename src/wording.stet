@@ -25,15 +25,15 @@ pub fn route(message: Message) -> Text {
   "{message.kind.name} {message.from.label}→{message.to.label} t{message.term}"
 }
 
-// Two servers are called equal if these words are, so they must leave out nothing but the order of
-// the votes and their steps.
-pub fn standing(name: Name, one: Server) -> Text {
+// A server's row in a comparison, which shows whatever makes two servers differ. The counted votes
+// come last, after `gap`.
+pub fn standing(name: Name, one: Server, gap: Str = " ") -> Text {
   vote = if one.voted_for is some(chosen) { "for {chosen.label}" } else { "no vote" }
   counted = one.tally.sorted_by(ballot => (Int(ballot.voter), ballot.term)).map(ballot => {
     "{ballot.voter.label}{if ballot.term == one.term { "" } else { "(t{ballot.term})" }}"
   })
 
-  tally = if counted.is_empty() { "" } else { ", has {counted.join(" ")}" }
+  tally = if counted.is_empty() { "" } else { ",{gap}has {counted.join(" ")}" }
   "{name.label} {one.role.name} t{one.term}, {vote}{tally}"
 }
 
