@@ -13,7 +13,7 @@ import ./widgets
 import ./wording
 
 pub fn show(edit app: App) {
-  whole = history.replay(app.history().missing, app.history().moves())
+  whole = history.reconstruct(app.history().missing, app.history().moves())
   state = app.history().now()
   verdict = checker.verdict(state)
 

@@ -11,9 +11,9 @@ import ./styles
 import ./widgets
 
 pub fn show(edit app: App) {
-  replayed = history.replay(app.history().missing, app.history().past())
-  verdict = checker.verdict(replayed.state)
-  ui.panel("The checker at step {replayed.state.step}", height: :fill, padding: (1, 0), () => {
+  past = history.reconstruct(app.history().missing, app.history().past())
+  verdict = checker.verdict(past.state)
+  ui.panel("The checker at step {past.state.step}", height: :fill, padding: (1, 0), () => {
     match verdict {
       :calm => prose(
         verdict,
@@ -22,9 +22,9 @@ pub fn show(edit app: App) {
         ),
       )
       :scare(found) => prose(verdict, () => {
-        for paragraph in scares.paragraphs(replayed.state, found) { ui.text(paragraph) }
+        for paragraph in scares.paragraphs(past.state, found) { ui.text(paragraph) }
       })
-      :failure(found) => explain_failure(found, verdict, replayed.events)
+      :failure(found) => explain_failure(found, verdict, past.events)
     }
   })
 

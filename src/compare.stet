@@ -6,7 +6,7 @@ import ./app { App }
 import ./checker
 import ./cluster { Cluster }
 import ./findings
-import ./history { History, Replay }
+import ./history { History, Reconstruction }
 import ./server { Message, Name, Server }
 import ./styles { run }
 import ./widgets
@@ -58,15 +58,15 @@ fn branch_row(tried: History, branch: Size) {
       run(if branch == tried.branch { "▶ " } else { "  " }, styles.accent),
       run("{branch + 1}  {origin} ".pad_end(35)),
       run("{moves.size.with_noun("step", "steps")} ".pad_end(14)),
-      findings.brief_headline(checker.verdict(history.replay(tried.missing, moves).state)),
+      findings.brief_headline(checker.verdict(history.reconstruct(tried.missing, moves).state)),
     ],
     wraps: false,
   )
 }
 
 fn side_by_side(tried: History, other: Size, columns: Size) {
-  left = history.replay(tried.missing, tried.moves())
-  right = history.replay(tried.missing, tried.branches[other])
+  left = history.reconstruct(tried.missing, tried.moves())
+  right = history.reconstruct(tried.missing, tried.branches[other])
   shared = history.shared_steps(tried.moves(), tried.branches[other])
 
   ui.column(height: :fill, () => {
@@ -157,7 +157,7 @@ fn traffic_summary(own: Map<Message, Int>, other: Map<Message, Int>) -> Text {
   if extra == 0 { "{total} in flight" } else { "{total} in flight, {extra} only here" }
 }
 
-fn step_summary(branch: Replay, index: Int) -> Run {
+fn step_summary(branch: Reconstruction, index: Int) -> Run {
   event = branch.events.get(index) else return run("")
   is_win = event.what is :delivered(_, :won)
   run("{index + 1}. {wording.summary(event)}", if is_win { styles.good } else { styles.plain })

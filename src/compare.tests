@@ -139,7 +139,7 @@ test "a server's row says = just when its role, term, vote and counted votes are
     var student = with_close_branches(lesson, edit rng)
     screen = student.press("b")
     tried = student.app.history()
-    (mine, other) = (tried.now(), history.replay(tried.missing, tried.branches[0]).state)
+    (mine, other) = (tried.now(), history.reconstruct(tried.missing, tried.branches[0]).state)
     for name in Name.all {
       is_alike = stand_alike(mine.server(name), other.server(name))
       expect screen.contains("= {name.label} ") == is_alike

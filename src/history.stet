@@ -1,6 +1,6 @@
 // The branching history of one lesson, and the student's place in it.
 //
-// Only moves are stored. The cluster at any moment is worked out by replaying the moves before it,
+// Only moves are stored. The cluster at any moment is reconstructed from the moves before it,
 // so a rewind has no state that it could forget to restore.
 import ./cluster { Cluster, Event, Move }
 import ./server { Name, Safeguard }
@@ -49,7 +49,7 @@ pub proof fn start_is_playable(missing: Safeguard?, moves: [Move], count: Int) {
 pub type Landing = extended | retraced | branched
 
 // Some moves' events, and the cluster that they leave.
-pub data Replay { state: Cluster, events: List<Event> }
+pub data Reconstruction { state: Cluster, events: List<Event> }
 
 pub fn History.new(missing: Safeguard?) -> History {
   claim result.missing == missing and result.branches.size == 1 and result.branches[0].is_empty()
@@ -112,7 +112,7 @@ pub fn History.past(self) -> [Move] {
 pub fn History.now(self) -> Cluster {
   claim is_outcome(result, @missing, @past())
 
-  replay(@missing, @past()).state
+  reconstruct(@missing, @past()).state
 }
 
 // The cluster at any step of the current branch, even one that has been rewound.
@@ -122,10 +122,10 @@ pub fn History.state_after(self, step: Size) -> Cluster {
   claim is_outcome(result, @missing, @moves()[..step])
 
   proof start_is_playable(@missing, @moves(), step)
-  replay(@missing, @moves()[..step]).state
+  reconstruct(@missing, @moves()[..step]).state
 }
 
-pub fn replay(missing: Safeguard?, moves: [Move]) -> Replay {
+pub fn reconstruct(missing: Safeguard?, moves: [Move]) -> Reconstruction {
   proved require is_playable(missing, moves)
 
   claim never panics
@@ -141,10 +141,10 @@ pub fn replay(missing: Safeguard?, moves: [Move]) -> Replay {
     events.push(redo(edit state, move))
   }
 
-  Replay { state, events }
+  Reconstruction { state, events }
 }
 
-// Makes the next move of a branch that's being replayed.
+// Makes the next move of a branch that's being reconstructed.
 pub fn redo(edit state: Cluster, move: Move) -> Event {
   proved require cluster.is_allowed(state, move) and state.step < Int.max_value()
 
@@ -246,8 +246,8 @@ pub fn History.play(edit self, move: Move) -> Landing {
   :retraced
 }
 
-// Does what going to the start and playing each of these moves would, without replaying the past
-// for each one. Returns whether that added anything.
+// Does what going to the start and playing each of these moves would, without reconstructing the
+// past for each one. Returns whether that added anything.
 pub fn History.play_from_start(edit self, moves: [Move]) -> Bool {
   proved require is_playable(@missing, moves)
 

@@ -85,7 +85,7 @@ fn with_look_alikes(edit rng: random.Rng) -> History {
 }
 
 // An event has the message that was taken and not its position, so it's what the student can see.
-fn events_of(moves: [Move]) -> List<Event> { replay(none, moves).events }
+fn events_of(moves: [Move]) -> List<Event> { reconstruct(none, moves).events }
 
 test "from the past, a move starts a branch just when no branch has the same events" {
   var rng = random.new(each(0..10)), before = with_look_alikes(edit rng)

@@ -1,6 +1,6 @@
 // The list of messages in flight.
 //
-// Every key replays the moves, so taking a message from anywhere in a long list mustn't shift all
+// Every key redoes the moves, so taking a message from anywhere in a long list mustn't shift all
 // of the others. They're kept in blocks, and only those in one block move.
 import ./server { Message }
 

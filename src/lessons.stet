@@ -140,7 +140,7 @@ fn Lesson.is_won_by(self, missing: Safeguard?, moves: [Move]) -> Bool {
   // A failure lasts to the end of its branch, but a scare starts with a win and may pass.
   if self is not :warm_up {
     proof failure_lasts(self, missing, moves)
-    return @is_met_by(history.replay(missing, moves).state)
+    return @is_met_by(history.reconstruct(missing, moves).state)
   }
 
   var state = Cluster.new(missing)

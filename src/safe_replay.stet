@@ -121,7 +121,7 @@ pub fn SafeReplay.state_after(self, step: Size) -> Cluster {
   claim history.is_outcome(result, none, @moves_through(step))
   claim not checker.has_rivals(result.wins)
 
-  history.replay(none, @moves_through(step)).state
+  history.reconstruct(none, @moves_through(step)).state
 }
 
 // The first step after this one that's marked "≠". Pass 0 for the first of all.

@@ -131,7 +131,8 @@ test "in every lesson, each step is what a plain replay makes of it" {
     for _ in 0..60 { _ = tried.play(random_move(tried.now(), edit rng)) }
 
     replay = SafeReplay.of(tried)
-    expect replay.steps.map(step => step.played) == history.replay(missing, tried.moves()).events
+    expect replay.steps.map(step => step.played)
+      == history.reconstruct(missing, tried.moves()).events
     for at, expected in plain_replay(tried) {
       step = replay.steps[at]
       expect Expected {

@@ -3,7 +3,7 @@ import ./scripts { recorded }
 import ./server { Safeguard }
 
 fn last_event(script: Str, missing: Safeguard? = none) -> Event {
-  events = history.replay(missing, recorded(script, missing).moves()).events
+  events = history.reconstruct(missing, recorded(script, missing).moves()).events
   events[events.size - 1]
 }
 
