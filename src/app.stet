@@ -7,22 +7,34 @@ import ./safe_replay { SafeReplay }
 import ./server { Name }
 import ./wording
 
-// The list's highlight belongs to its page, so it can't be mistaken for the lesson that's open.
+// Each page holds what's picked on it, which is gone once it closes. So the list's highlight can't
+// be mistaken for the lesson that's open. The board's picks are in App, since they outlast a visit
+// to another page.
 pub type Page =
   | board
-  | branches
+  | branches(compared: Size)  // The current branch is set beside that one.
   | checker
-  | replay
+  | replay(step: Size)
   | lessons(highlighted: Lesson)
   | help(list_behind: Lesson?)  // It has the list's highlight, if it was opened from there.
+
+// The pages that have a key, which opens and closes them.
+pub type PageName = branches | checker | replay | lessons | help
+
+table name_of(page: Page) -> PageName? {
+  :board       => none
+  :branches(_) => :branches
+  :checker     => :checker
+  :replay(_)   => :replay
+  :lessons(_)  => :lessons
+  :help(_)     => :help
+}
 
 pub data App {
   notebook: Notebook,
   page: Page = :board,
   server: Name = :s1,
-  message: Size = 0,   // The selected position among the messages in flight.
-  compared: Size = 0,  // The branch that the current one is set beside.
-  replayed: Size = 1,  // The step that's selected in the replay.
+  message: Size = 0,  // The selected position among the messages in flight.
   next_hint: Size = 0,
   notice: Text = "",  // This is shown until the next key.
   has_unsaved_moves: Bool = false,
@@ -37,9 +49,19 @@ pub fn App.new(saved: Notebook?) -> App {
 
 pub fn App.history(self) -> read History { @notebook.current() }
 
-// The key that opens a page also closes it.
-pub fn App.toggle(edit self, page: Page) {
-  @page = if @page == page { :board } else { page }
+// The key that opens a page also closes it, just as Esc does.
+pub fn App.toggle(edit self, name: PageName) {
+  claim self == App { ..old self, page: @page, notice: @notice }
+  claim name is :replay or @notice == old @notice
+
+  if name_of(@page) == name { return @close_page() }
+  match name {
+    :branches => @page = :branches(@first_to_compare())
+    :checker => @page = :checker
+    :replay => @open_replay()
+    :lessons => @page = :lessons(@list_highlight() else @notebook.lesson)
+    :help => @page = :help(@list_highlight())
+  }
 }
 
 pub fn App.close_page(edit self) {
@@ -48,22 +70,11 @@ pub fn App.close_page(edit self) {
   @page = if @page is :help(some(highlighted)) { :lessons(highlighted) } else { :board }
 }
 
-pub fn App.toggle_lessons(edit self) {
-  claim self == App { ..old self, page: @page }
-
+// Returns none unless the list of lessons is open, or is behind the help.
+fn App.list_highlight(self) -> Lesson? {
   match @page {
-    :lessons(_) | :help(some(_)) => @close_page()
-    else => @page = :lessons(@notebook.lesson)
-  }
-}
-
-pub fn App.toggle_help(edit self) {
-  claim self == App { ..old self, page: @page }
-
-  match @page {
-    :help(_) => @close_page()
-    :lessons(highlighted) => @page = :help(highlighted)
-    else => @page = :help(none)
+    :lessons(highlighted) | :help(some(highlighted)) => highlighted
+    else => none
   }
 }
 
@@ -140,50 +151,43 @@ pub fn App.crash_or_restart(edit self) {
 }
 
 // A branch starts beside the one that it left, and the original beside the newest.
-pub fn App.toggle_branches(edit self) {
-  @compared = match @history().origin(@history().branch) {
+fn App.first_to_compare(self) -> Size {
+  match @history().origin(@history().branch) {
     some((parent, _)) => parent
     none => @history().branches.size - 1
   }
-
-  @toggle(:branches)
 }
 
-pub fn App.go_to_compared(edit self) {
-  @go_to(@compared, @history().branches[@compared].size)
+pub fn App.go_to_end_of(edit self, branch: Size) {
+  @go_to(branch, @history().branches[branch].size)
   @page = :board
 }
 
-pub fn App.go_to_fork(edit self) {
-  @go_to_step(history.shared_steps(@history().moves(), @history().branches[@compared]))
+pub fn App.go_to_fork_with(edit self, branch: Size) {
+  @go_to_step(history.shared_steps(@history().moves(), @history().branches[branch]))
   @page = :board
 }
 
-// A replay opens where the safeguard first acts, or else at its end.
-pub fn App.toggle_replay(edit self) {
-  claim self == App { ..old self, page: @page, notice: @notice, replayed: @replayed }
-
-  was_open = @page is :replay
+// A replay opens where the safeguard first acts, or else at its end. Only the board can show a
+// notice of why there's none.
+fn App.open_replay(edit self) {
   @page = :board
-  if was_open { return }
-
   if @notebook.lesson.missing is none {
     @notice = "There's nothing to replay, since this lesson already has every safeguard."
   } else if @history().moves().is_empty() {
     @notice = "There's nothing to replay, since this branch has no moves yet."
   } else {
     replay = SafeReplay.of(@history())
-    @replayed = replay.difference_after(0) else replay.steps.size
-    @page = :replay
+    @page = :replay(replay.difference_after(0) else replay.steps.size)
   }
 }
 
-// Makes the replay's moves in the first lesson, up to and including the selected step.
-pub fn App.play_on(edit self) {
+// Makes the replay's moves in the first lesson, up to and including this step.
+pub fn App.play_on(edit self, step: Size) {
   // The student gets the very cluster that the replay showed.
   claim @notebook.lesson is :warm_up
   claim if SafeReplay.of((old self).history()) returns shown {
-    if shown.moves_through(old @replayed) returns moves {
+    if shown.moves_through(step) returns moves {
       history.outcome(none, @history().past()) == history.outcome(none, moves)
     }
   }
@@ -198,8 +202,8 @@ pub fn App.play_on(edit self) {
 
   source = "lesson {Int(@notebook.lesson) + 1}, branch {@history().branch + 1}"
   replay = SafeReplay.of(@history())
-  moves = replay.moves_through(@replayed)
-  skipped = @replayed - moves.size
+  moves = replay.moves_through(step)
+  skipped = step - moves.size
 
   @open_lesson(:warm_up)
   if @notebook.play_from_start(moves) { @has_unsaved_moves = true }

@@ -16,23 +16,25 @@ const max_listed = 4  // More branches than this scroll.
 const scroll_rows = 4
 const between_sides = 3  // Columns for = or ≠, and the gaps around it.
 
-pub fn show(edit app: App) {
+pub fn show(edit app: App, highlighted: Size) {
+  var compared = highlighted
   count = app.history().branches.size
   ui.panel("Branches: {count}", padding: (1, 0), () => {
-    app.compared = ui.list(
+    compared = ui.list(
       "branches",
       count,
-      app.compared,
+      highlighted,
       height: :fixed(min(count, max_listed)),
       branch => branch_row(app.history(), branch),
     )
   })
 
+  app.page = :branches(compared)
   if count == 1 {
     ui.text("There's nothing to compare yet. Rewind with ←, and make a different move.")
     ui.spacer()
   } else {
-    ui.with_size((columns, _) => side_by_side(app.history(), app.compared, columns))
+    ui.with_size((columns, _) => side_by_side(app.history(), compared, columns))
   }
 
   widgets.key_row([
@@ -42,8 +44,8 @@ pub fn show(edit app: App) {
     ("←→", "scroll"),
     ("Esc", "back"),
   ])
-  if ui.is_pressed(:enter) { app.go_to_compared() }
-  if ui.is_pressed(:char('f')) { app.go_to_fork() }
+  if ui.is_pressed(:enter) { app.go_to_end_of(compared) }
+  if ui.is_pressed(:char('f')) { app.go_to_fork_with(compared) }
 }
 
 fn branch_row(tried: History, branch: Size) {

@@ -112,6 +112,7 @@ test "short of Enter, all is as it would be if I had never moved the list's high
       looks += 1
     } else {
       expect screen == expected
+      expect browser.app.page == twin.app.page or browser.app.page is :help(some(_))
     }
 
     expect browser.app.notebook.lesson == lesson

@@ -9,16 +9,17 @@ import ./styles { run }
 import ./widgets
 import ./wording
 
-pub fn show(edit app: App) {
+pub fn show(edit app: App, highlighted: Size) {
   replay = SafeReplay.of(app.history())
   heading(app, replay)
   compare.pair(run("  As you played", styles.accent), run("With the safeguard", styles.accent))
-  app.replayed = 1 + ui.list("replayed steps", replay.steps.size, app.replayed - 1, at => {
-    step_row(at + 1, replay.steps[at], at + 1 == app.replayed)
+  step: Size = 1 + ui.list("replayed steps", replay.steps.size, highlighted - 1, at => {
+    step_row(at + 1, replay.steps[at], at + 1 == highlighted)
   })
 
+  app.page = :replay(step)
   ui.separator()
-  ui.with_size(height: :fit, (columns, _) => moment(app, replay, columns))
+  ui.with_size(height: :fit, (columns, _) => moment(app, replay, step, columns))
   widgets.key_row([
     ("↑↓", "step"),
     ("Home End", "first, last"),
@@ -26,13 +27,13 @@ pub fn show(edit app: App) {
     ("Enter", "play on"),
     ("Esc", "back"),
   ])
-  if ui.is_pressed(:enter) { app.play_on() }
-  if ui.is_pressed(:left) and replay.difference_before(app.replayed) is some(step) {
-    app.replayed = step
+  if ui.is_pressed(:enter) { app.play_on(step) }
+  if ui.is_pressed(:left) and replay.difference_before(step) is some(earlier) {
+    app.page = :replay(earlier)
   }
 
-  if ui.is_pressed(:right) and replay.difference_after(app.replayed) is some(step) {
-    app.replayed = step
+  if ui.is_pressed(:right) and replay.difference_after(step) is some(later) {
+    app.page = :replay(later)
   }
 }
 
@@ -58,8 +59,7 @@ fn step_row(number: Int, step: Step, is_selected: Bool) {
   )
 }
 
-fn moment(app: App, replay: SafeReplay, columns: Size) {
-  step = app.replayed
+fn moment(app: App, replay: SafeReplay, step: Size, columns: Size) {
   safe = replay.state_after(step)
   compare.clusters(app.history().state_after(step), safe, columns)
 

@@ -67,17 +67,17 @@ fn quit_dialog(edit app: App, file: Path) {
 fn page(edit app: App) {
   match app.page {
     :board => board.show(edit app)
-    :branches => compare.show(edit app)
+    :branches(compared) => compare.show(edit app, compared)
     :checker => checker_page.show(edit app)
-    :replay => replay_page.show(edit app)
+    :replay(step) => replay_page.show(edit app, step)
     :lessons(highlighted) => menu.show(edit app, highlighted)
     :help(_) => help.show()
   }
 
   if ui.is_pressed(:escape) { app.close_page() }
-  if ui.is_pressed(:char('b')) { app.toggle_branches() }
+  if ui.is_pressed(:char('b')) { app.toggle(:branches) }
   if ui.is_pressed(:char('w')) { app.toggle(:checker) }
-  if ui.is_pressed(:char('r')) { app.toggle_replay() }
-  if ui.is_pressed(:char('l')) { app.toggle_lessons() }
-  if ui.is_pressed(:char('?')) { app.toggle_help() }
+  if ui.is_pressed(:char('r')) { app.toggle(:replay) }
+  if ui.is_pressed(:char('l')) { app.toggle(:lessons) }
+  if ui.is_pressed(:char('?')) { app.toggle(:help) }
 }
