@@ -89,40 +89,6 @@ spec fn lead_one_term(state: Cluster, a: Name, b: Name) -> Bool {
     and state.servers[Int(a)].term == state.servers[Int(b)].term
 }
 
-// The same rule with no trust in the record: it's a failure exactly when two servers have led one
-// term, at any two moments up to now.
-pub proof fn fails_just_for_two_leaders(tried: History) {
-  claim (verdict(tried.now()) is :failure(_)) == any term: Int {
-    any a: Name {
-      any b: Name {
-        a != b
-          and history.has_led(tried.missing, tried.past(), a, term)
-          and history.has_led(tried.missing, tried.past(), b, term)
-      }
-    }
-  }
-
-  prove every term: Int {
-    every name: Name {
-      cluster.has_won(tried.now().wins, name, term)
-        == history.has_led(tried.missing, tried.past(), name, term)
-    }
-  } by {
-    history.record_is_true(tried.missing, tried.past(), name, term)
-  }
-
-  prove every win in tried.now().wins {
-    history.has_led(tried.missing, tried.past(), win.winner, win.term)
-  }
-}
-
-// The blame is judged by the whole record of wins, and not by those that a failure picks from it.
-pub proof fn blames_just_those_responsible(state: Cluster, ballot: Ballot) {
-  claim if verdict(state) is :failure(found) {
-    verdict(state).blamed().has(ballot) == is_responsible(ballot, state.wins, found.term)
-  }
-}
-
 // A vote is responsible if it helped a win of the broken term, and either shouldn't have counted or
 // wasn't enough. This doesn't mention faults, so that a slip in those can't hide here.
 pub spec fn is_responsible(ballot: Ballot, wins: [Win], term: Int) -> Bool {

@@ -4,7 +4,7 @@ import json { Json }
 import ./in_flight { InFlight }
 import ./server { Ballot, Kind, Message, Name, Reaction, Role, Safeguard, Server }
 
-part real_votes, proofs/cluster
+part proofs/real_votes, proofs/cluster
 
 // A message is named by its position among those in flight.
 pub type Move =

@@ -37,14 +37,6 @@ pub spec fn is_playable(missing: Safeguard?, moves: [Move]) -> Bool {
   outcome(missing, moves) is not none
 }
 
-pub proof fn start_is_playable(missing: Safeguard?, moves: [Move], count: Int) {
-  require is_playable(missing, moves), 0 <= count <= moves.size
-
-  claim is_playable(missing, moves[..count])
-
-  if count < moves.size { start_is_playable(missing, moves[..moves.size - 1], count) }
-}
-
 // Where a move went: onto the end of the branch, along one that had it already, or into a new one.
 pub type Landing = extended | retraced | branched
 
@@ -152,29 +144,6 @@ pub fn redo(edit state: Cluster, move: Move) -> Event {
   claim (old state).after(move) is some(next) and identical(next, state)
 
   state.apply(move) catch _ { panic("a history only records moves that are allowed") }
-}
-
-// At some moment of these moves, this server was the leader of this term.
-pub spec fn has_led(missing: Safeguard?, moves: [Move], name: Name, term: Int) -> Bool {
-  any step in 0..=moves.size {
-    outcome(missing, moves[..step]) is some(state)
-      and state.servers[Int(name)].role is :leader
-      and state.servers[Int(name)].term == term
-  }
-}
-
-// The record of wins has everyone who has ever led a term, and nobody else.
-pub proof fn record_is_true(missing: Safeguard?, moves: [Move], name: Name, term: Int) {
-  claim if outcome(missing, moves) is some(state) {
-    cluster.has_won(state.wins, name, term) == has_led(missing, moves, name, term)
-  }
-
-  prove moves[..moves.size] == moves
-
-  if moves.size > 0 {
-    record_is_true(missing, moves[..moves.size - 1], name, term)
-    prove every step in 0..moves.size { moves[..moves.size - 1][..step] == moves[..step] }
-  }
 }
 
 pub fn History.go_to(edit self, branch: Size, step: Size) {
@@ -423,34 +392,6 @@ fn add_branch(edit branches: List<List<Move>>, moves: [Move]) {
     some(shorter) => branches[shorter] = copy moves
     none => branches.push(copy moves)
   }
-}
-
-// Plays any moves from any moment, goes back to it, and returns whether all is as it was.
-pub fn rewinding_restores(original: History, moves: [Move]) -> Bool {
-  claim result
-
-  var history = copy original
-  for move in moves {
-    // The original branch only ever grows, so the moves up to that moment are still there.
-    invariant original.branch < history.branches.size
-      and begins_with(history.branches[original.branch], original.past())
-
-    _ = history.play(move) catch _ { continue }
-  }
-
-  history.go_to(original.branch, original.step)
-  history.now() == original.now()
-}
-
-// Takes each of two copies of a message from the same moment, and returns whether the histories
-// come out the same.
-pub fn either_copy_will_do(original: History, a: Move, b: Move) -> Bool {
-  claim if original.now().is_same_move(a, b) { result }
-
-  var one = copy original, other = copy original
-  _ = one.play(a) catch _ {}
-  _ = other.play(b) catch _ {}
-  one == other
 }
 
 // The steps of the current branch after which some other branch goes a different way.

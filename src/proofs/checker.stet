@@ -1,6 +1,40 @@
-// Why the votes that the faults name are just those that are responsible, and why there's
-// always a fault.
+// That the checker's verdict and blame are true of the whole history, and then why: the votes that
+// the faults name are just those that are responsible, and there's always a fault.
 part of checker
+
+// The rule on `verdict`, with no trust in the record: it's a failure exactly when two servers
+// have led one term, at any two moments up to now.
+pub proof fn fails_just_for_two_leaders(tried: History) {
+  claim (verdict(tried.now()) is :failure(_)) == any term: Int {
+    any a: Name {
+      any b: Name {
+        a != b
+          and history.has_led(tried.missing, tried.past(), a, term)
+          and history.has_led(tried.missing, tried.past(), b, term)
+      }
+    }
+  }
+
+  prove every term: Int {
+    every name: Name {
+      cluster.has_won(tried.now().wins, name, term)
+        == history.has_led(tried.missing, tried.past(), name, term)
+    }
+  } by {
+    history.record_is_true(tried.missing, tried.past(), name, term)
+  }
+
+  prove every win in tried.now().wins {
+    history.has_led(tried.missing, tried.past(), win.winner, win.term)
+  }
+}
+
+// The blame is judged by the whole record of wins, and not by those that a failure picks from it.
+pub proof fn blames_just_those_responsible(state: Cluster, ballot: Ballot) {
+  claim if verdict(state) is :failure(found) {
+    verdict(state).blamed().has(ballot) == is_responsible(ballot, state.wins, found.term)
+  }
+}
 
 spec fn involves(found: Failure, fault: Fault, ballot: Ballot) -> Bool {
   match fault {

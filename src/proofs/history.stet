@@ -1,6 +1,34 @@
-// Why it doesn't matter which copy of a message a branch takes. Messages stay in flight in the
-// order that they were sent, so copies are side by side, and taking any one leaves the same list.
+// What's proved of a history beyond the claims on its operations. The program calls none of this:
+// each function here exists for its claim.
 part of history
+
+// Plays any moves from any moment, goes back to it, and returns whether all is as it was.
+pub fn rewinding_restores(original: History, moves: [Move]) -> Bool {
+  claim result
+
+  var history = copy original
+  for move in moves {
+    // The original branch only ever grows, so the moves up to that moment are still there.
+    invariant original.branch < history.branches.size
+      and begins_with(history.branches[original.branch], original.past())
+
+    _ = history.play(move) catch _ { continue }
+  }
+
+  history.go_to(original.branch, original.step)
+  history.now() == original.now()
+}
+
+// Takes each of two copies of a message from the same moment, and returns whether the histories
+// come out the same.
+pub fn either_copy_will_do(original: History, a: Move, b: Move) -> Bool {
+  claim if original.now().is_same_move(a, b) { result }
+
+  var one = copy original, other = copy original
+  _ = one.play(a) catch _ {}
+  _ = other.play(b) catch _ {}
+  one == other
+}
 
 // Plays a move, and returns whether the student gets just the cluster that it gives, whichever
 // copies were recorded or followed.
@@ -14,6 +42,39 @@ pub fn playing_makes_the_move(original: History, move: Move) -> Bool {
   history.now() == expected
 }
 
+// At some moment of these moves, this server was the leader of this term.
+pub spec fn has_led(missing: Safeguard?, moves: [Move], name: Name, term: Int) -> Bool {
+  any step in 0..=moves.size {
+    outcome(missing, moves[..step]) is some(state)
+      and state.servers[Int(name)].role is :leader
+      and state.servers[Int(name)].term == term
+  }
+}
+
+// The record of wins has everyone who has ever led a term, and nobody else.
+pub proof fn record_is_true(missing: Safeguard?, moves: [Move], name: Name, term: Int) {
+  claim if outcome(missing, moves) is some(state) {
+    cluster.has_won(state.wins, name, term) == has_led(missing, moves, name, term)
+  }
+
+  prove moves[..moves.size] == moves
+
+  if moves.size > 0 {
+    record_is_true(missing, moves[..moves.size - 1], name, term)
+    prove every step in 0..moves.size { moves[..moves.size - 1][..step] == moves[..step] }
+  }
+}
+
+pub proof fn start_is_playable(missing: Safeguard?, moves: [Move], count: Int) {
+  require is_playable(missing, moves), 0 <= count <= moves.size
+
+  claim is_playable(missing, moves[..count])
+
+  if count < moves.size { start_is_playable(missing, moves[..moves.size - 1], count) }
+}
+
+// Why it doesn't matter which copy of a message a branch takes. Messages stay in flight in the
+// order that they were sent, so copies are side by side, and taking any one leaves the same list.
 proof fn same_move_same_cluster(one: Cluster, other: Cluster, a: Move, b: Move) {
   require one == other, one.is_same_move(a, b)
 
