@@ -2,6 +2,7 @@
 // judges only by what happened, and never looks at which safeguard is missing.
 import ./cluster { Cluster, Win }
 import ./history { History }
+import ./proofs/majority
 import ./server { Ballot, Name }
 
 part proofs/checker

@@ -2,6 +2,7 @@
 // move, and the same moves always have the same result.
 import json { Json }
 import ./in_flight { InFlight }
+import ./proofs/majority
 import ./server { Ballot, Kind, Message, Name, Reaction, Role, Safeguard, Server }
 
 part proofs/real_votes, proofs/cluster

@@ -96,18 +96,6 @@ proof fn honest_rivals_share_a_voter(wins: [Win], term: Int) {
       }
     }
   } by {
-    share_a_voter(a, b)
-  }
-}
-
-proof fn share_a_voter(a: Win, b: Win) {
-  claim if is_honest(a) and is_honest(b) {
-    any voter: Name { has_backed(voter, a) and has_backed(voter, b) }
-  }
-
-  if is_honest(a) and is_honest(b) {
-    prove [a.ballots[0].voter, a.ballots[1].voter, a.ballots[2].voter].any(voter => {
-      voter == b.ballots[0].voter or voter == b.ballots[1].voter or voter == b.ballots[2].voter
-    })
+    if is_honest(a) and is_honest(b) { majority.share_a_voter(a.ballots, b.ballots) }
   }
 }

@@ -85,19 +85,8 @@ proof fn majorities_overlap(wins: [Win], cast: [Vote]) {
       if a.term == b.term { a.winner == b.winner }
     }
   } by {
-    share_a_voter(a, b, cast)
+    majority.share_a_voter(a.ballots, b.ballots)
   }
-}
-
-proof fn share_a_voter(a: Win, b: Win, cast: [Vote]) {
-  require are_consistent(cast), a.ballots.size >= 3, b.ballots.size >= 3
-  require are_real(a.ballots, a.winner, a.term, cast), are_real(b.ballots, b.winner, b.term, cast)
-
-  claim if a.term == b.term { a.winner == b.winner }
-
-  prove [a.ballots[0].voter, a.ballots[1].voter, a.ballots[2].voter].any(voter => {
-    voter == b.ballots[0].voter or voter == b.ballots[1].voter or voter == b.ballots[2].voter
-  })
 }
 
 // A move reaches the server that it names, which acts as a lone server would if it lacked the
