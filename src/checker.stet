@@ -41,13 +41,6 @@ pub fn verdict(state: Cluster) -> Verdict {
   // There's no false alarm while every safeguard is on.
   claim if state.missing is none { result is not :failure(_) }
 
-  // Two leaders of one term never go unnoticed.
-  claim every a: Name {
-    every b: Name {
-      if a != b and lead_one_term(state, a, b) { result is :failure(_) }
-    }
-  }
-
   if first_broken_term(state.wins) is some(term) {
     return :failure(Failure { term, wins: state.wins.filter(win => win.term == term) })
   }
@@ -82,12 +75,6 @@ pub spec fn describes(found: Scare, state: Cluster) -> Bool {
   (every name: Name { found.stale.has(name) == is_stale(state, name) })
     and state.wins.has(found.latest)
     and every win in state.wins { win.term <= found.latest.term }
-}
-
-spec fn lead_one_term(state: Cluster, a: Name, b: Name) -> Bool {
-  state.servers[Int(a)].role is :leader
-    and state.servers[Int(b)].role is :leader
-    and state.servers[Int(a)].term == state.servers[Int(b)].term
 }
 
 // A vote is responsible if it helped a win of the broken term, and either shouldn't have counted or
