@@ -146,7 +146,6 @@ fn Lesson.is_won_by(self, missing: Safeguard?, moves: [Move]) -> Bool {
   var state = Cluster.new(missing)
   for at, move in moves {
     invariant history.is_outcome(state, missing, moves[..at])
-    invariant not is_goal(self, state)
     invariant not reaches_goal(self, missing, moves[..at])  // Or it would have returned.
 
     proof history.start_is_playable(missing, moves, at + 1)

@@ -89,6 +89,7 @@ proof fn honest_rivals_share_a_voter(wins: [Win], term: Int) {
     any voter: Name { has_backed_rivals(voter, wins) }
   }
 
+  // An honest win is a majority, so the voter that two rivals share has backed them both.
   prove every a in wins {
     every b in wins {
       if a.winner != b.winner and is_honest(a) and is_honest(b) {
