@@ -249,3 +249,54 @@ test "however long the numbers are, nothing on a page is cut short or runs toget
     }
   }
 }
+
+test "the example in README.md runs as it's shown" {
+  var student = Student.load("example.json")
+  steps: List<(Text, List<Text>)> = [
+    ("{down.repeat(3)}\r", ["Lesson 4:", "A crash makes a server forget its vote."]),
+    ("t5t", ["2. S5 times out, runs for term 1 and asks for votes."]),
+    ("\r\r", ["4. S3 gets S1's request for term 1."]),
+    ("{down.repeat(6)}\r\r", ["S1 won t1 at 6: S1 S2 S3"]),
+    ("3c", ["7. S3 crashes. It forgets that it voted for S1!"]),
+    ("c", ["8. S3 restarts as a follower in term 1."]),
+    ("{up}{up}\r\r", ["10. S4 gets S5's request for term 1."]),
+    (
+      "{down.repeat(4)}\r\r",
+      [
+        "✓ Lesson won!",
+        "FAILURE: two winners of term 1",
+        "S1 won t1 at 6: S1 S2 S3!",
+        "S5 won t1 at 12: S5 S3! S4",
+        "S3 voted for both.",
+      ],
+    ),
+    (
+      "w",
+      [
+        "S3 voted for both.",
+        "4. S3 gets S1's request for term 1. It enters that term. It votes for S1.",
+        "7. S3 crashes. It forgets that it voted for S1!",
+        "8. S3 restarts as a follower in term 1.",
+        "9. S3 gets S5's request for term 1. It votes for S5.",
+      ],
+    ),
+    (
+      "r",
+      [
+        "The safeguard first acts at step 7.",
+        "  6. vote S3→S1 t1: S1 wins            = 6. vote S3→S1 t1: S1 wins",
+        "▶ 7. S3 crashes                        ≠ 7. S3 crashes",
+        "  8. S3 restarts                       ≠ 8. S3 restarts",
+        "  9. request S5→S3 t1                  ≠ 9. request S5→S3 t1: refused",
+      ],
+    ),
+    (end, ["FAILURE: two winners of term 1           OK: no term has two winners"]),
+  ]
+  for (keys, shown) in steps {
+    screen = student.press(keys)
+    for words in shown { expect screen.contains(words) }
+  }
+
+  _ = student.press("qn")
+  expect student.session.has_quit() and Fs.files.is_empty()
+}
