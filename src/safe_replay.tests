@@ -77,9 +77,9 @@ test "after thousands of timeouts that differ, drops of their requests don't" {
 // What a plain replay has after each step.
 data Expected { state: Cluster, event: Event?, differs: Bool }
 
-// A slow model of the rules for a replay in NOTES.md, which shares no code with `SafeReplay`. It
-// labels each of the safe cluster's moves with the branch's step, and looks through every message
-// for a counterpart.
+// A slow model of the rules for a replay in README.md and NOTES.md, which shares no code with
+// `SafeReplay`. It labels each of the safe cluster's moves with the branch's step, and looks
+// through every message for a counterpart.
 fn plain_replay(tried: History) -> List<Expected> {
   var mine = Cluster.new(tried.missing), safe = Cluster.new(none)
   var branch_steps = Map<Int, Int>(), all = List<Expected>()
