@@ -103,7 +103,7 @@ Press `q` and then `n` to quit without saving.
 - After any moves, going back to an earlier moment gives exactly the servers, messages and record of wins that it had.
 - No operation on a history shortens, alters or renumbers a branch. A move adds only to the branch whose end you're at, or starts a new one, and leaves the other lessons alone. If it adds anything, it's marked as unsaved.
 - A move from the past starts a branch exactly if no branch has it, whichever copies of a duplicated message that branch took, and it stays on your branch if that has it. Taking either copy leaves exactly the same history, and just the servers and messages that the move gives.
-- Opening or closing a page, such as the replay, changes no history, nothing that's picked on the board and nothing about what's unsaved.
+- Opening a page such as the replay, or closing it as its own key or Esc does, changes no history, nothing that's picked on the board and nothing about what's unsaved.
 
 **Comparisons and the replay**
 - The check that both use calls two servers the same exactly when they have the same role, term and vote, and have counted each voter equally often for each term.
