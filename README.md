@@ -107,7 +107,7 @@ Press `q` and then `n` to quit without saving.
 
 **Comparisons and the replay**
 - The check that both use calls two servers the same exactly when they have the same role, term and vote, and have counted each voter equally often for each term.
-- A replay has a step for each of your branch's, and none of its moves is refused. At every step, its servers, messages and wins are just those that lesson 1 gives for its moves so far, so no term has two winners.
+- The replay that opens is that of your current branch. It has a step for each of the branch's, and none of its moves is refused. At every step, its servers, messages and wins are just those that lesson 1 gives for its moves so far, so no term has two winners.
 - For each of your moves, the replay picks the same move on the same server, or on the message's **counterpart**, which has the same sender and receiver and was sent at the same step. It picks none exactly if there's no counterpart, or if the server that gave up is a follower in the replay.
 - Playing on gives lesson 1 just the servers, messages and wins that the replay had at that step. It shortens, alters or renumbers no branch there, and leaves the other lessons alone. Your work is then unsaved exactly if it already was or something was added.
 
@@ -128,6 +128,7 @@ The proofs rely on Stet's compiler and on its library's claims, such as those fo
 **The replay**
 - The replay makes the moves that it picks and no others, lines them up with your steps, and marks them "=" or "≠" rightly.
 - Its page shows the selected step and the two moments after it, and picking a step changes nothing else.
+- While its page is open, it stays the replay of your branch, and it's the one that you play on from.
 - Playing on ends on the same branch as making the moves by hand would.
 
 **The keys**

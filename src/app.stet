@@ -14,7 +14,8 @@ pub type Page =
   | board
   | branches(compared: Size)  // The current branch is set beside that one.
   | checker
-  | replay(step: Size)
+  // No history changes while this is open, so its replay is worked out once, and not for each key.
+  | replay(shown: Frozen<SafeReplay>, step: Size)
   | lessons(highlighted: Lesson)
   | help(list_behind: Lesson?)  // It has the list's highlight, if it was opened from there.
 
@@ -22,12 +23,12 @@ pub type Page =
 pub type PageName = branches | checker | replay | lessons | help
 
 table name_of(page: Page) -> PageName? {
-  :board       => none
-  :branches(_) => :branches
-  :checker     => :checker
-  :replay(_)   => :replay
-  :lessons(_)  => :lessons
-  :help(_)     => :help
+  :board        => none
+  :branches(_)  => :branches
+  :checker      => :checker
+  :replay(_, _) => :replay
+  :lessons(_)   => :lessons
+  :help(_)      => :help
 }
 
 pub data App {
@@ -53,6 +54,9 @@ pub fn App.history(self) -> read History { @notebook.current() }
 pub fn App.toggle(edit self, name: PageName) {
   claim self == App { ..old self, page: @page, notice: @notice }
   claim name is :replay or @notice == old @notice
+  claim if @page is :replay(shown, _) and SafeReplay.of(@history()) returns fresh {
+    shown.value == fresh
+  }
 
   if name_of(@page) == name { return @close_page() }
   match name {
@@ -178,18 +182,17 @@ fn App.open_replay(edit self) {
     @notice = "There's nothing to replay, since this branch has no moves yet."
   } else {
     replay = SafeReplay.of(@history())
-    @page = :replay(replay.difference_after(0) else replay.steps.size)
+    step = replay.difference_after(0) else replay.steps.size
+    @page = :replay(Frozen.of(replay), step)
   }
 }
 
 // Makes the replay's moves in the first lesson, up to and including this step.
-pub fn App.play_on(edit self, step: Size) {
+pub fn App.play_on(edit self, replay: SafeReplay, step: Size) {
   // The student gets the very cluster that the replay showed.
   claim @notebook.lesson is :warm_up
-  claim if SafeReplay.of((old self).history()) returns shown {
-    if shown.moves_through(step) returns moves {
-      history.outcome(none, @history().past()) == history.outcome(none, moves)
-    }
+  claim if replay.moves_through(step) returns moves {
+    history.outcome(none, @history().past()) == history.outcome(none, moves)
   }
 
   // It only ever adds, and only to the first lesson.
@@ -201,7 +204,6 @@ pub fn App.play_on(edit self, step: Size) {
   }
 
   source = "lesson {Int(@notebook.lesson) + 1}, branch {@history().branch + 1}"
-  replay = SafeReplay.of(@history())
   moves = replay.moves_through(step)
   skipped = step - moves.size
 

@@ -9,15 +9,14 @@ import ./styles { run }
 import ./widgets
 import ./wording
 
-pub fn show(edit app: App, highlighted: Size) {
-  replay = SafeReplay.of(app.history())
+pub fn show(edit app: App, replay: Frozen<SafeReplay>, highlighted: Size) {
   heading(app, replay)
   compare.pair(run("  As you played", styles.accent), run("With the safeguard", styles.accent))
   step: Size = 1 + ui.list("replayed steps", replay.steps.size, highlighted - 1, at => {
     step_row(at + 1, replay.steps[at], at + 1 == highlighted)
   })
 
-  app.page = :replay(step)
+  app.page = :replay(replay, step)
   ui.separator()
   ui.with_size(height: :fit, (columns, _) => moment(app, replay, step, columns))
   widgets.key_row([
@@ -27,13 +26,13 @@ pub fn show(edit app: App, highlighted: Size) {
     ("Enter", "play on"),
     ("Esc", "back"),
   ])
-  if ui.is_pressed(:enter) { app.play_on(step) }
+  if ui.is_pressed(:enter) { app.play_on(replay, step) }
   if ui.is_pressed(:left) and replay.difference_before(step) is some(earlier) {
-    app.page = :replay(earlier)
+    app.page = :replay(replay, earlier)
   }
 
   if ui.is_pressed(:right) and replay.difference_after(step) is some(later) {
-    app.page = :replay(later)
+    app.page = :replay(replay, later)
   }
 }
 

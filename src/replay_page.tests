@@ -207,6 +207,27 @@ test "another lesson or branch has its own replay" {
   expect student.press("l{down}\rtr").contains("recording its own vote")
 }
 
+const moving_keys: List<Text> = ["t", "c", "x", "d", "\r", "[", "]", left, right, up, down, home]
+const page_keys: List<Text> = ["r", "r", "r", "b", "l", "s", escape]
+
+test "whatever keys I press, an open replay is that of the branch as it is now" {
+  lesson = each(Lesson.all[1..])
+  var rng = random.new(Int(lesson)), student = Student.new(lesson), looks = 0
+  for _ in 0..200 {
+    keys = if rng.below(3) == 0 { page_keys } else { moving_keys }
+    _ = student.press(keys[rng.below(keys.size)])
+    if student.app.page is :replay(shown, _) {
+      expect shown.value == SafeReplay.of(student.app.history())
+      looks += 1
+    }
+
+    // The first lesson has no replay, and playing on leads there.
+    if student.app.notebook.lesson is :warm_up { student.app.open_lesson(lesson) }
+  }
+
+  expect looks > 0
+}
+
 // Whether the page has these two clusters, each on its own side.
 fn shows_clusters(screen: Str, mine: Cluster, safe: Cluster) -> Bool {
   page = prose_of(screen)

@@ -69,7 +69,7 @@ fn page(edit app: App) {
     :board => board.show(edit app)
     :branches(compared) => compare.show(edit app, compared)
     :checker => checker_page.show(edit app)
-    :replay(step) => replay_page.show(edit app, step)
+    :replay(shown, step) => replay_page.show(edit app, shown, step)
     :lessons(highlighted) => menu.show(edit app, highlighted)
     :help(_) => help.show()
   }
