@@ -141,7 +141,7 @@ The proofs rely on Stet's compiler and on its library's claims, such as those fo
 - A failure's headline counts its winners. The checker's page lists every win of the broken term, and the panel counts those that it leaves out.
 - The panel, the timeline and the trace mark the votes that the checker blames.
 - Stale leaders are shown, and one that won the latest term itself is said to have forgotten it.
-- A comparison shows how each branch ends, and marks each server "=" or "≠" rightly.
+- A comparison shows how each branch ends, and marks each server "=" or "≠" rightly. It counts the messages in flight that only one side has.
 - Numbers of up to five digits fit in 80 columns.
 - Verdicts, stale leaders and blamed votes are drawn in their colours, and rewound steps are dimmed. Other colours aren't checked.
 

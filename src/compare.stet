@@ -7,7 +7,7 @@ import ./checker
 import ./cluster { Cluster }
 import ./findings
 import ./history { History, Reconstruction }
-import ./server { Message, Name, Server }
+import ./server { Kind, Message, Name, Server }
 import ./styles { run }
 import ./widgets
 import ./wording
@@ -114,8 +114,9 @@ pub fn clusters(left: Cluster, right: Cluster, columns: Size) {
     server_row(name, left.server(name), right.server(name), room: (columns - between_sides) / 2)
   }
 
-  (a, b) = (traffic(left), traffic(right))
-  contrast(traffic_summary(a, b), traffic_summary(b, a), a != b)
+  (a, b) = (left.in_flight.size, right.in_flight.size)
+  shared = shared_messages(left, right)
+  contrast(traffic_summary(a, shared), traffic_summary(b, shared), a != shared or b != shared)
 }
 
 // If either side is too long, the counted votes stay together, on a line of their own.
@@ -142,21 +143,41 @@ pub fn contrast(left: Str, right: Str, differs: Bool) {
   pair(run(left, style), run(right, style), if differs { "≠" } else { "=" })
 }
 
-// How many of each message are in flight, whenever they were sent.
-fn traffic(state: Cluster) -> Map<Message, Int> {
-  var counts = Map<Message, Int>()
-  for message in state.in_flight.list() { counts.increment(Message { ..message, sent_at: 0 }) }
-  counts
-}
-
-fn traffic_summary(own: Map<Message, Int>, other: Map<Message, Int>) -> Text {
-  var total = 0, extra = 0
-  for message, count in own {
-    total += count
-    extra += max(count - (other.get(message) else 0), 0)
+// How many messages in flight can be paired with one on the other side, whenever they were sent.
+// This runs for each key, and counting 40,000 of them in a Map is too slow for one that's held.
+fn shared_messages(left: Cluster, right: Cluster) -> Int {
+  (a, b) = (sorted_codes(left), sorted_codes(right))
+  var shared = 0, at = 0
+  for code in a {
+    while at < b.size and b[at] < code { at += 1 }
+    if at < b.size and b[at] == code {
+      shared += 1
+      at += 1
+    }
   }
 
-  if extra == 0 { "{total} in flight" } else { "{total} in flight, {extra} only here" }
+  shared
+}
+
+fn sorted_codes(state: Cluster) -> List<Int> {
+  var codes = state.in_flight.list().map(message => code_of(message))
+  codes.sort_by_int(code => code)
+  codes
+}
+
+// A number for all that a message says, apart from when it was sent.
+fn code_of(message: Message) -> Int {
+  servers = Name.all.size
+  ((message.term * Kind.all.size + Int(message.kind)) * servers + Int(message.from)) * servers
+    + Int(message.to)
+}
+
+fn traffic_summary(total: Int, shared: Int) -> Text {
+  if total == shared {
+    "{total} in flight"
+  } else {
+    "{total} in flight, {total - shared} only here"
+  }
 }
 
 fn step_summary(branch: Reconstruction, index: Int) -> Run {

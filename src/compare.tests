@@ -39,6 +39,31 @@ test "the same moves in another order end the same way" {
   expect not student.press("b").contains("≠")
 }
 
+// A slow model, which pairs the messages off one at a time.
+fn count_only_in(own: Cluster, other: Cluster) -> Int {
+  var unpaired = own.in_flight.list()
+  for theirs in other.in_flight.list() {
+    if unpaired.find_where(mine => Message { ..mine, sent_at: theirs.sent_at } == theirs)
+        is some(at) {
+      _ = unpaired.remove(at)
+    }
+  }
+
+  unpaired.size
+}
+
+test "each side counts the messages that only it has, copy for copy, whenever they were sent" {
+  var rng = random.new(each(0..200)), left_end = Cluster.new(none)
+  for _ in 0..rng.below(30) { _ = left_end.apply(random_move(left_end, edit rng)) }
+  var right_end = copy left_end
+  for _ in 0..rng.below(20) { _ = left_end.apply(random_move(left_end, edit rng)) }
+  for _ in 0..rng.below(20) { _ = right_end.apply(random_move(right_end, edit rng)) }
+
+  shared = shared_messages(left_end, right_end)
+  expect left_end.in_flight.size - shared == count_only_in(left_end, right_end)
+  expect right_end.in_flight.size - shared == count_only_in(right_end, left_end)
+}
+
 test "Enter goes to the other branch, f to the fork, and Esc nowhere" {
   (key, place) = each(
     ("\r", "branch 1 of 2 · step 9 of 9"),
